@@ -1,0 +1,36 @@
+// The judges' verdicts on a numbered field of finalists. Names never get this far.
+import ./subsets { FinalistCount, Project, Subset, has, max_finalists }
+
+pub data Verdict { winner: Project, loser: Project }
+
+pub type Judging {
+  pub readonly size: FinalistCount,
+  pub readonly verdicts: List<Verdict>,
+  wins: [[Int; max_finalists]; max_finalists],  // by winner, and then by loser
+}
+
+pub fn Judging.new(size: FinalistCount, take verdicts: List<Verdict>) -> Judging {
+  require verdicts.all(verdict => verdict.winner < size and verdict.loser < size)
+
+  var wins = [[0; max_finalists]; max_finalists]
+  for verdict in verdicts { wins[verdict.winner][verdict.loser] += 1 }
+  Judging { size, verdicts, wins }
+}
+
+// Counts the verdicts that are contradicted by ranking `project` above all of `rivals`.
+pub fn Judging.losses(self, project: Project, rivals: Subset) -> Int {
+  var total = 0
+  for rival in 0..max_finalists {
+    if has(rivals, rival) { total += @wins[rival][project] }
+  }
+
+  total
+}
+
+test "a repeated verdict counts each time, and an opposite one doesn't cancel it" {
+  lost = Verdict { winner: 1, loser: 0 }
+  judging = Judging(3, [lost, Verdict { winner: 0, loser: 1 }, lost])
+  expect judging.losses(0, 0b110) == 2
+  expect judging.losses(0, 0b100) == 0
+  expect judging.losses(1, 0b101) == 1
+}

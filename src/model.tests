@@ -1,0 +1,40 @@
+// A slow model, written from the spec's words: it lists every ranking. It calls none of the
+// program's code.
+
+// Pairs of a winner and a loser.
+pub type Verdicts = List<(Int, Int)>
+
+fn all_rankings(size: Int) -> List<List<Int>> {
+  if size == 0 { return [[]] }
+
+  var rankings = List<List<Int>>()
+  for shorter in all_rankings(size - 1) {
+    for at in 0..size {
+      var ranking = copy shorter
+      ranking.insert(at, size - 1)
+      rankings.push(ranking)
+    }
+  }
+
+  rankings
+}
+
+pub fn place_of(ranking: [Int], project: Int) -> Int {
+  ranking.find(project) else panic("a ranking has every project")
+}
+
+pub fn contradicted(ranking: [Int], verdicts: Verdicts) -> Int {
+  verdicts.count(((winner, loser)) => place_of(ranking, loser) < place_of(ranking, winner))
+}
+
+pub fn best_rankings(size: Int, verdicts: Verdicts) -> List<List<Int>> {
+  rankings = all_rankings(size)
+  fewest = rankings.map(ranking => contradicted(ranking, verdicts)).min()
+    else panic("there's always a ranking")
+  rankings.filter(ranking => contradicted(ranking, verdicts) == fewest)
+}
+
+// Turns generated numbers into verdicts between different projects.
+pub fn verdicts_among(size: Int, draws: [(u8, u8)]) -> Verdicts {
+  draws.map(((a, b)) => (Int(a) % size, Int(b) % size)).filter(((a, b)) => a != b)
+}

@@ -1,0 +1,46 @@
+import ./judging { Verdict }
+import ./model
+
+type SmallField = Int where 1 <= it <= 6
+
+fn summary_of(size: Int, verdicts: model.Verdicts) -> Summary {
+  summarize(Judging(size, verdicts.map(((winner, loser)) => Verdict { winner, loser })))
+}
+
+fn expect_matches_model(size: Int, verdicts: model.Verdicts) {
+  summary = summary_of(size, verdicts)
+  best = model.best_rankings(size, verdicts)
+  expect summary.contradicted == model.contradicted(best[0], verdicts)
+  expect summary.rankings == best.size
+}
+
+test "matches a list of every ranking" (size: SmallField, draws: List<(u8, u8)>) {
+  expect_matches_model(size, model.verdicts_among(size, draws))
+}
+
+test "matches it for four projects, with each pair unjudged or judged either way" {
+  for code in 0..729 {
+    var verdicts = model.Verdicts(), digits = code
+    for a in 0..4 {
+      for b in 0..a {
+        if digits % 3 == 1 { verdicts.push((a, b)) }
+        if digits % 3 == 2 { verdicts.push((b, a)) }
+        digits /= 3
+      }
+    }
+
+    expect_matches_model(4, verdicts)
+  }
+}
+
+test "with no verdicts, every ranking of sixteen is best" {
+  summary = summary_of(16, [])
+  expect summary.contradicted == 0
+  expect summary.rankings == 20_922_789_888_000
+}
+
+test "a cycle of sixteen can be broken at any one verdict" {
+  summary = summary_of(16, List.filled_by(16, project => (project, (project + 1) % 16)))
+  expect summary.contradicted == 1
+  expect summary.rankings == 16
+}

@@ -1,0 +1,19 @@
+// Finalists are numbered from 0, and a subset of them is a number with one bit for each. So a
+// subset can index a list, and it comes after all of its own subsets there.
+
+pub const max_finalists = 16  // This limit comes from the spec.
+
+pub type Project = Int where 0 <= it < max_finalists
+pub type FinalistCount = Int where 0 <= it <= max_finalists
+pub type Subset = Int where 0 <= it < 1 << max_finalists
+
+// Returns the subset that has the first `size` projects.
+pub fn everyone(size: FinalistCount) -> Subset { (1 << size) - 1 }
+
+pub fn has(subset: Subset, project: Project) -> Bool { (subset >> project) & 1 == 1 }
+
+pub fn without(subset: Subset, project: Project) -> Subset { subset & ~(1 << project) }
+
+expect everyone(0) == 0 and everyone(16) == 0xffff
+expect has(0b101, 2) and not has(0b101, 1)
+expect without(0b101, 2) == 0b001 and without(0b101, 1) == 0b101
