@@ -1,12 +1,18 @@
 // Counts the best rankings, which are those that contradict the fewest verdicts, without listing
 // them. Sixteen finalists have about 21 trillion rankings, but only 65,536 subsets.
 import ./judging { Judging }
-import ./subsets { Subset, everyone, has, max_finalists, without }
+import ./subsets { FinalistCount, Project, Subset, everyone, has, max_finalists, size_of, without }
 
-// What the best rankings of all the finalists have in common.
+// A number of rankings for each project, and then for each place or each other project.
+pub type Counts = [[Int; max_finalists]; max_finalists]
+
+// The best rankings of all the finalists. Places are numbered from 0, which is the top.
 pub data Summary {
+  size: FinalistCount,
   contradicted: Int,  // how many verdicts each of them contradicts
   rankings: Int,      // how many of them there are
+  places: Counts,     // `places[p][k]` of them have project p in place k
+  above: Counts,      // `above[p][q]` of them have project p somewhere above project q
 }
 
 // The best rankings of one subset, going only by the verdicts between its members.
@@ -14,8 +20,36 @@ data Best { contradicted: Int, rankings: Int }
 
 pub fn summarize(judging: Judging) -> Summary {
   best = best_by_subset(judging)
+  openings = openings_by_subset(judging, best)
   overall = best[everyone(judging.size)]
-  Summary { contradicted: overall.contradicted, rankings: overall.rankings }
+  var summary = Summary {
+    size: judging.size,
+    contradicted: overall.contradicted,
+    rankings: overall.rankings,
+    places: [[0; max_finalists]; max_finalists],
+    above: [[0; max_finalists]; max_finalists],
+  }
+
+  // Any opening that leaves a subset, one of its leaders and any best ranking of the rest make up
+  // one best ranking of everyone.
+  for subset in 0..best.size {
+    for leader in 0..max_finalists {
+      if not can_lead(judging, best, subset, leader) { continue }
+      rankings = openings[subset] * best[without(subset, leader)].rankings
+      summary.record(subset, leader, rankings)
+    }
+  }
+
+  summary
+}
+
+// Adds some rankings that end with `subset`, and have `leader` at the top of it.
+fn Summary.record(edit self, subset: Subset, leader: Project, rankings: Int) {
+  @places[leader][@size - size_of(subset)] += rankings
+  rest = without(subset, leader)
+  for other in 0..max_finalists {
+    if has(rest, other) { @above[leader][other] += rankings }
+  }
 }
 
 fn best_by_subset(judging: Judging) -> List<Best> {
@@ -43,4 +77,27 @@ fn best_of(judging: Judging, smaller: [Best], subset: Subset) -> Best {
   }
 
   best
+}
+
+// Returns true if some best ranking of `subset` starts with `leader`.
+fn can_lead(judging: Judging, best: [Best], subset: Subset, leader: Project) -> Bool {
+  rest = without(subset, leader)
+  has(subset, leader)
+    and judging.losses(leader, rest) + best[rest].contradicted == best[subset].contradicted
+}
+
+// For each subset, counts its openings: the ways in which a best ranking of everyone can fill the
+// top places and leave exactly that subset for the places below.
+fn openings_by_subset(judging: Judging, best: [Best]) -> List<Int> {
+  var openings = List.filled(best.size, 0)
+  openings[everyone(judging.size)] = 1
+  for subset in reverse 0..best.size {
+    for leader in 0..max_finalists {
+      if can_lead(judging, best, subset, leader) {
+        openings[without(subset, leader)] += openings[subset]
+      }
+    }
+  }
+
+  openings
 }

@@ -12,6 +12,17 @@ fn expect_matches_model(size: Int, verdicts: model.Verdicts) {
   best = model.best_rankings(size, verdicts)
   expect summary.contradicted == model.contradicted(best[0], verdicts)
   expect summary.rankings == best.size
+  for project in 0..size {
+    expect summary.places[project].sum() == summary.rankings
+    for place in 0..size {
+      expect summary.places[project][place] == best.count(ranking => ranking[place] == project)
+    }
+
+    for other in 0..size {
+      expect summary.above[project][other]
+        == best.count(ranking => model.place_of(ranking, project) < model.place_of(ranking, other))
+    }
+  }
 }
 
 test "matches a list of every ranking" (size: SmallField, draws: List<(u8, u8)>) {
@@ -37,10 +48,14 @@ test "with no verdicts, every ranking of sixteen is best" {
   summary = summary_of(16, [])
   expect summary.contradicted == 0
   expect summary.rankings == 20_922_789_888_000
+  expect summary.places == [[1_307_674_368_000; 16]; 16]
+  expect summary.above[15][0] == 10_461_394_944_000
 }
 
 test "a cycle of sixteen can be broken at any one verdict" {
   summary = summary_of(16, List.filled_by(16, project => (project, (project + 1) % 16)))
   expect summary.contradicted == 1
   expect summary.rankings == 16
+  expect summary.places == [[1; 16]; 16]
+  expect summary.above[0][1] == 15 and summary.above[0][8] == 8
 }

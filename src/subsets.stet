@@ -14,6 +14,9 @@ pub fn has(subset: Subset, project: Project) -> Bool { (subset >> project) & 1 =
 
 pub fn without(subset: Subset, project: Project) -> Subset { subset & ~(1 << project) }
 
+pub fn size_of(subset: Subset) -> Int { u16(subset).count_ones() }
+
 expect everyone(0) == 0 and everyone(16) == 0xffff
 expect has(0b101, 2) and not has(0b101, 1)
 expect without(0b101, 2) == 0b001 and without(0b101, 1) == 0b101
+expect size_of(0b1101) == 3
