@@ -1,0 +1,70 @@
+fn verdicts_in(text: Str) -> List<Text> {
+  contest = parse_contest(text)
+  contest.judging.verdicts.map(verdict => {
+    "{contest.names[verdict.winner]} > {contest.names[verdict.loser]}"
+  })
+}
+
+fn error_in(text: Str) -> Text {
+  _ = parse_contest(text) catch e { return "{e.line}: {e.problem.message()}" }
+  "no error"
+}
+
+test "every verdict is kept, including repeats and opposites" {
+  expect verdicts_in("winner,loser\nC,A\nC,A\nA,C\nB,C") == ["C > A", "C > A", "A > C", "B > C"]
+}
+
+test "finalists are numbered by name" {
+  expect parse_contest("winner,loser\nC,b\nb,A\n").names == ["A", "b", "C"]
+}
+
+test "columns are found by their headings" {
+  expect verdicts_in("Judge, Loser ,WINNER\nAnn,A,B\n") == ["B > A"]
+}
+
+test "a spreadsheet's export is read" {
+  text = "\u{feff}winner,loser\r\n\"Eat, Sleep\",#1\r\n\r\n,\r\n"
+  expect verdicts_in(text) == ["Eat, Sleep > #1"]
+}
+
+test "case, spacing, composed accents and invisible characters don't make a new project" {
+  other = each("le café", " LE \u{a0} CAFÉ ", "le cafe\u{301}", "le caf\u{200b}é")
+  expect parse_contest("winner,loser\nLe Café,B\nB,{other}\n").names.size == 2
+}
+
+test "the spelling that's shown doesn't depend on the entry order" {
+  text = each("winner,loser\natlas,B\nAtlas,B\n", "winner,loser\nAtlas,B\natlas,B\n")
+  expect parse_contest(text).names == ["Atlas", "B"]
+}
+
+test "a verdict that can't be understood is refused, with its line" {
+  expect error_in(each("", "A,B\n", "winner,judge\n"))
+    == "1: expected a header with the columns winner and loser"
+  expect error_in("winner,loser\nA,B\n\nA, \n") == "4: a project's name is blank"
+  expect error_in("judge,winner,loser\nAnn,,\n") == "2: a project's name is blank"
+  expect error_in("winner,loser\nA,a\n") == "2: \"A\" is both the winner and the loser"
+  expect error_in("winner,loser\nA,\u{1b}[2J\n") == "2: a project's name has a control character"
+  expect parse_contest(each("winner,loser\nA\n", "winner,loser\nA,B,C\n")) fails BadLine {
+    line: 2,
+    problem: :bad_csv(:wrong_cell_count),
+  }
+
+  expect parse_contest("winner,loser,Winner\n") fails BadLine {
+    line: 1,
+    problem: :bad_csv(:duplicate_column),
+  }
+}
+
+test "sixteen finalists are accepted, and a seventeenth isn't" {
+  var text = "winner,loser\n"
+  for number in 2..=16 { text.add("P1,P{number}\n") }
+  expect parse_contest(text).names.size == 16
+  expect error_in(text + "P1,P17\n") == "17: \"P17\" is one more than the limit of 16 finalists"
+}
+
+test "damaged input is read or refused, with no panic" (position: u16, new_byte: u8?) {
+  var bytes = copy "judge,winner,loser\r\nAnn,\"A, \"\"a\"\"\",Bé\n,,\nBo,Bé,C\n".bytes
+  at = Int(position) % bytes.size
+  if new_byte is some(byte) { bytes[at] = byte } else { bytes.truncate(at) }
+  _ = error_in(bytes.utf8_lossy())
+}
