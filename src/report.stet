@@ -1,0 +1,91 @@
+// Puts the results into words for the organizers.
+import unicode
+import ./input { Contest }
+import ./prizes
+import ./rankings { Summary }
+
+pub fn render(contest: Contest, prize_count: Int) -> Text {
+  require 1 <= prize_count <= contest.names.size
+
+  summary = rankings.summarize(contest.judging)
+  sections: List<Text> = [
+    overview(contest, summary),
+    place_table(contest.names, summary),
+    prize_list(contest.names, summary, prize_count),
+    pair_list(contest.names, summary),
+  ]
+
+  sections.join("\n")
+}
+
+fn overview(contest: Contest, summary: Summary) -> Text {
+  """
+    Finalists: {summary.size}
+    Verdicts: {contest.judging.verdicts.size.with_commas()}
+    Fewest verdicts that a ranking must contradict: {summary.contradicted.with_commas()}
+    Best rankings, which contradict only that many: {summary.rankings.with_commas()}
+
+    """
+}
+
+// Names a place, where 0 is the top. There are too few places to reach "21st".
+fn ordinal(place: Int) -> Text {
+  match place {
+    0 => "1st"
+    1 => "2nd"
+    2 => "3rd"
+    else => "{place + 1}th"
+  }
+}
+
+// The rows stay in the order of the names. Sorting them by their counts would suggest a ranking
+// that the verdicts may not support.
+fn place_table(names: [Text], summary: Summary) -> Text {
+  var rows: List<List<Text>> = [["Project"] + List.filled_by(summary.size, ordinal)]
+  for project, name in names {
+    counts = summary.places[project][..summary.size]
+    rows.push([name] + counts.map(count => count.with_commas()))
+  }
+
+  alignments = [unicode.Align.left] + List.filled(summary.size, unicode.Align.right)
+  "Best rankings that put each project in each place\n" + unicode.format_table(rows, alignments)
+}
+
+fn prize_list(names: [Text], summary: Summary, prize_count: Int) -> Text {
+  var rows = List<List<Text>>()
+  for place in 0..prize_count {
+    rows.push(match prizes.decide(summary, place) {
+      :settled(project) => [ordinal(place), "settled", names[project]]
+      :open => [ordinal(place), "open", contenders(names, summary, place)]
+    })
+  }
+
+  "Prizes\n" + unicode.format_table(rows, [])
+}
+
+fn contenders(names: [Text], summary: Summary, place: Int) -> Text {
+  var entries = List<Text>()
+  for project, name in names {
+    count = summary.places[project][place]
+    if count > 0 { entries.push("{name} ({count.with_commas()})") }
+  }
+
+  entries.join(" or ")
+}
+
+fn pair_list(names: [Text], summary: Summary) -> Text {
+  pairs = prizes.most_even_pairs(summary)
+  var text = match pairs.size {
+    0 => "No pair is divided, since there's only one best ranking.\n"
+    1 => "Most evenly divided pair\n"
+    else => "Most evenly divided pairs ({pairs.size} are tied)\n"
+  }
+
+  for pair in pairs {
+    above = summary.above[pair.first][pair.second].with_commas()
+    below = summary.above[pair.second][pair.first].with_commas()
+    text.add("{names[pair.first]} is above {names[pair.second]} in {above} and below in {below}\n")
+  }
+
+  text
+}
