@@ -1,4 +1,4 @@
-// Reads the verdicts, and gives each finalist a number.
+// Reads the verdicts and the list of finalists, and gives each finalist a number.
 import csv
 import unicode
 import ./judging { Judging, Verdict }
@@ -16,6 +16,8 @@ pub type Problem =
   | unprintable_name
   | beats_itself(Text)
   | too_many_finalists(Text)
+  | not_a_finalist(Text)
+  | listed_twice(Text)
 
 pub fn Problem.message(self) -> Text {
   match self {
@@ -26,6 +28,8 @@ pub fn Problem.message(self) -> Text {
     :beats_itself(name) => "\"{name}\" is both the winner and the loser"
     :too_many_finalists(name) =>
       "\"{name}\" is one more than the limit of {max_finalists} finalists"
+    :not_a_finalist(name) => "\"{name}\" isn't in the list of finalists"
+    :listed_twice(name) => "\"{name}\" is listed twice"
   }
 }
 
@@ -47,20 +51,47 @@ fn parse_name(typed: Str) -> Name {
   Name { key, spelling }
 }
 
-// The finalists, numbered in the order that they were met.
-type Roster { finalists: List<Name> = [] }
+// The finalists, numbered in the order that they were met. A closed roster is the organizers' own
+// list, which a verdict can't change.
+pub type Roster { finalists: List<Name>, is_closed: Bool }
 
-fn Roster.enter(edit self, name: Name) -> Project {
-  if @finalists.find_where(known => known.key == name.key) is some(project) {
-    // Keeping the first spelling would make the report depend on the entry order.
-    edit known = @finalists[project]
-    if name.spelling < known.spelling { known.spelling = name.spelling }
-    return project
+// Returns a roster that takes its finalists from the verdicts.
+pub fn Roster.open() -> Roster { Roster { finalists: [], is_closed: false } }
+
+// Reads a list with one name on each line.
+pub fn parse_roster(text: Str) -> Roster {
+  var roster = Roster { finalists: [], is_closed: true }
+  for index, line in text.lines() {
+    if line.is_blank() { continue }
+    _ = roster.add(parse_name(line)) catch problem { fail BadLine { line: index + 1, problem } }
   }
 
+  roster
+}
+
+fn Roster.find(self, name: Name) -> Project? {
+  try @finalists.find_where(known => known.key == name.key)
+}
+
+fn Roster.add(edit self, name: Name) -> Project {
+  if @find(name) is not none { fail Problem.listed_twice(name.spelling) }
   if @finalists.size == max_finalists { fail Problem.too_many_finalists(name.spelling) }
   @finalists.push(name)
   @finalists.size - 1
+}
+
+// Returns the number of a project that a verdict names.
+fn Roster.enter(edit self, name: Name) -> Project {
+  if @is_closed {
+    return @find(name) else fail Problem.not_a_finalist(name.spelling)
+  }
+
+  project = @find(name) else return @add(name)
+
+  // Keeping the first spelling would make the report depend on the entry order.
+  edit known = @finalists[project]
+  if name.spelling < known.spelling { known.spelling = name.spelling }
+  project
 }
 
 fn Roster.parse_verdict(edit self, winner_cell: Str, loser_cell: Str) -> Verdict {
@@ -84,8 +115,7 @@ fn Roster.contest(self, verdicts: [Verdict]) -> Contest {
 }
 
 // Reads CSV that has the columns winner and loser. Any other columns are ignored.
-pub fn parse_contest(text: Str) -> Contest {
-  var roster = Roster {}
+pub fn parse_contest(text: Str, take roster: Roster = Roster.open()) -> Contest {
   verdicts = parse_verdicts(text, edit roster) catch csv.ParseError(e) {
     fail BadLine { line: e.line, problem: :bad_csv(e.kind) }
   }

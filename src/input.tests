@@ -68,3 +68,24 @@ test "damaged input is read or refused, with no panic" (position: u16, new_byte:
   if new_byte is some(byte) { bytes[at] = byte } else { bytes.truncate(at) }
   _ = error_in(bytes.utf8_lossy())
 }
+
+test "a list of finalists adds those that nobody judged, and sets the spellings" {
+  contest = parse_contest("winner,loser\nA,C\n", parse_roster("\u{feff}c\r\n\r\nB, Inc\r\na"))
+  expect contest.names == ["a", "B, Inc", "c"]
+  expect contest.judging.verdicts == [Verdict { winner: 0, loser: 2 }]
+}
+
+test "with a list of finalists, a misspelled name is refused" {
+  expect parse_contest(
+    "winner,loser\nAtlas,Becon\n",
+    parse_roster("Atlas\nBeacon\n"),
+  ) fails BadLine { line: 2, problem: :not_a_finalist("Becon") }
+}
+
+test "a list of finalists has no repeats, and at most sixteen names" {
+  expect parse_roster("A\n\na\n") fails BadLine { line: 3, problem: :listed_twice("a") }
+  expect parse_roster(List.filled_by(17, number => "P{number + 1}").join("\n")) fails BadLine {
+    line: 17,
+    problem: :too_many_finalists("P17"),
+  }
+}

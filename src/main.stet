@@ -11,11 +11,14 @@ type PrizeCount = Int where 1 <= it <= max_finalists
 
 // Shows which prizes the judges' verdicts settle, and which pair of projects to compare next.
 data Options {
-  verdicts: cli.File?,  // CSV with the columns winner and loser (default: standard input)
-  prizes: PrizeCount?,  // how many of the top places win a prize, 3 by default
+  verdicts: cli.File?,   // CSV with the columns winner and loser (default: standard input)
+  prizes: PrizeCount?,   // how many of the top places win a prize, 3 by default
+  finalists: cli.File?,  // one name on each line (default: those that the verdicts name)
 }
 
-Options is cli.Cli { verdicts as "VERDICTS", prizes as "-p --prizes N" }
+Options is cli.Cli {
+  verdicts as "VERDICTS", prizes as "-p --prizes N", finalists as "-f --finalists FILE"
+}
 
 // The ways that a run can fail. Each one holds the message for the user.
 type Failure = bad_input(Text) | bad_usage(Text) | write_failed(Text)
@@ -33,9 +36,20 @@ fn Source.failure(self, bad: input.BadLine) -> Failure {
   :bad_input("{@name}: line {bad.line}: {bad.problem.message()}")
 }
 
+fn read_roster(file: cli.File?) -> input.Roster {
+  if file is none { return input.Roster.open() }
+  source = read_source(file)
+  if source.text.is_blank() {
+    fail Failure.bad_input("{source.name}: there are no finalists")
+  }
+
+  input.parse_roster(source.text) catch bad { fail source.failure(bad) }
+}
+
 fn read_contest(options: Options) -> input.Contest {
+  roster = read_roster(options.finalists)
   source = read_source(options.verdicts)
-  contest = input.parse_contest(source.text) catch bad { fail source.failure(bad) }
+  contest = input.parse_contest(source.text, roster) catch bad { fail source.failure(bad) }
   if contest.names.is_empty() {
     fail Failure.bad_input("{source.name}: there are no verdicts")
   }

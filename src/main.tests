@@ -68,3 +68,33 @@ test "a report that can't be written is an error" with scenarios {
     expect process.wait_for_exit(1m) == 3
   })
 }
+
+test "a finalist that nobody judged keeps every prize open" with scenarios {
+  with_tool(() => {
+    write_file("finalists", "A\nB\nC\nD\nE\n")
+    expect run_command("chain.csv -f finalists").stdout.contains("""
+      1st  open  A (4) or E (1)
+      2nd  open  A (1) or B (3) or E (1)
+      3rd  open  B (2) or C (2) or E (1)
+      """)
+  })
+}
+
+test "a lone finalist wins with no verdicts" with scenarios {
+  with_tool(() => {
+    write_file("finalists", "A\n")
+    expect run_command("-f finalists", input: "winner,loser\n").stdout.contains("1st  settled  A\n")
+  })
+}
+
+test "an error names the file that it's in" with scenarios {
+  with_tool(() => {
+    write_file("short", "A\nB\nC\n")
+    write_file("twice", "A\nA\n")
+    write_file("empty", "\n")
+    expect run_command("chain.csv -f short")
+      == refusal(1, "chain.csv: line 4: \"D\" isn't in the list of finalists")
+    expect run_command("chain.csv -f twice") == refusal(1, "twice: line 2: \"A\" is listed twice")
+    expect run_command("chain.csv -f empty") == refusal(1, "empty: there are no finalists")
+  })
+}
