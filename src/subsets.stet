@@ -8,13 +8,32 @@ pub type FinalistCount = Int where 0 <= it <= max_finalists
 pub type Subset = Int where 0 <= it < 1 << max_finalists
 
 // Returns the subset that has the first `size` projects.
-pub fn everyone(size: FinalistCount) -> Subset { (1 << size) - 1 }
+pub fn everyone(size: FinalistCount) -> Subset {
+  claim every project in 0..16 { has(result, project) == (project < size) }
+  claim size_of(result) == size
+
+  (1 << size) - 1
+}
 
 pub fn has(subset: Subset, project: Project) -> Bool { (subset >> project) & 1 == 1 }
 
-pub fn without(subset: Subset, project: Project) -> Subset { subset & ~(1 << project) }
+pub fn without(subset: Subset, project: Project) -> Subset {
+  claim every other in 0..16 {
+    has(result, other) == (has(subset, other) and other != project)
+  }
+
+  claim result <= subset
+  claim if has(subset, project) { result < subset and size_of(result) == size_of(subset) - 1 }
+
+  subset & ~(1 << project)
+}
 
 pub fn size_of(subset: Subset) -> Int { u16(subset).count_ones() }
+
+pub proof fn only_zero_is_empty(subset: Subset) {
+  claim (subset == 0) == every project in 0..16 { not has(subset, project) }
+  claim (subset == 0) == (size_of(subset) == 0)
+}
 
 expect everyone(0) == 0 and everyone(16) == 0xffff
 expect has(0b101, 2) and not has(0b101, 1)

@@ -1,0 +1,54 @@
+// What the spec's words mean, for the claims to use. Nothing here runs, so it can speak of the list
+// of all rankings, however long that is. A ranking lists projects from the top down.
+part proofs/meaning
+
+import ./judging { Verdict }
+import ./subsets { Project, Subset, has, max_finalists, size_of, without }
+
+pub spec fn is_member(subset: Subset, project: Int) -> Bool {
+  0 <= project < max_finalists and has(subset, project)
+}
+
+// A ranking has each member of the subset once, and nothing else.
+pub spec fn is_ranking(ranking: [Int], subset: Subset) -> Bool {
+  ranking.all_distinct(project => project)
+    and (every project in ranking { is_member(subset, project) })
+    and (every project in 0..max_finalists {
+      if has(subset, project) { ranking.has(project) }
+    })
+}
+
+pub spec fn is_above(ranking: [Int], higher: Int, lower: Int) -> Bool {
+  if ranking.size == 0 { return false }
+  (ranking[0] == higher and ranking[1..].has(lower)) or is_above(ranking[1..], higher, lower)
+}
+
+// A ranking contradicts a verdict by putting its loser above its winner.
+pub spec fn contradictions(verdicts: [Verdict], ranking: [Int]) -> Int {
+  verdicts.count(verdict => is_above(ranking, verdict.loser, verdict.winner))
+}
+
+pub spec fn all_rankings(subset: Subset) -> List<List<Int>> { led_by_first(subset, max_finalists) }
+
+// This is all that a reader needs to know about how that list is built.
+pub proof fn lists_each_ranking_once(subset: Subset, ranking: [Int]) {
+  claim all_rankings(subset).count(listed => listed == ranking) == Int(is_ranking(ranking, subset))
+
+  listed_once(subset, max_finalists, ranking)
+}
+
+// Lists the rankings whose leader is numbered below `limit`.
+pub spec fn led_by_first(subset: Subset, limit: Int) -> List<List<Int>> {
+  decreases (subset, limit)
+
+  if subset == 0 { return [[]] }
+  if limit <= 0 { return [] }
+  leader = limit - 1
+  if not is_member(subset, leader) { return led_by_first(subset, leader) }
+  led_by_first(subset, leader)
+    + with_leader(leader, led_by_first(without(subset, leader), max_finalists))
+}
+
+pub spec fn with_leader(leader: Int, rankings: [List<Int>]) -> List<List<Int>> {
+  rankings.map(ranking => [leader] + ranking)
+}

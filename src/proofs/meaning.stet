@@ -1,0 +1,61 @@
+// Shows that `all_rankings` lists each ranking once, and nothing else.
+part of meaning
+
+proof fn ranking_splits(subset: Subset, leader: Project, rest: [Int]) {
+  claim is_ranking([leader] + rest, subset)
+    == (has(subset, leader) and is_ranking(rest, without(subset, leader)))
+
+  spec whole = [leader] + rest
+  prove whole[0] == leader
+  prove every at in 0..rest.size { whole[at + 1] == rest[at] }
+}
+
+proof fn count_with_leader(leader: Int, rankings: [List<Int>], ranking: [Int]) {
+  claim with_leader(leader, rankings).count(listed => listed == ranking)
+    == if ranking.size > 0 and ranking[0] == leader {
+      rankings.count(listed => listed == ranking[1..])
+    } else {
+      0
+    }
+}
+
+proof fn listed_once(subset: Subset, limit: Int, ranking: [Int]) {
+  require 0 <= limit <= max_finalists
+  decreases (subset, limit)
+  claim led_by_first(subset, limit).count(listed => listed == ranking)
+    == Int(is_ranking(ranking, subset) and (ranking.size == 0 or ranking[0] < limit))
+
+  subsets.only_zero_is_empty(subset)
+  if subset == 0 or limit == 0 { return }
+  leader = limit - 1
+  listed_once(subset, leader, ranking)
+  if has(subset, leader) {
+    rest = without(subset, leader)
+    count_with_leader(leader, all_rankings(rest), ranking)
+    if ranking.size > 0 and ranking[0] == leader {
+      listed_once(rest, max_finalists, ranking[1..])
+      ranking_splits(subset, leader, ranking[1..])
+      prove ranking == [leader] + ranking[1..]
+    }
+  }
+}
+
+pub proof fn all_are_rankings(subset: Subset, limit: Int) {
+  require 0 <= limit <= max_finalists
+  claim every ranking in led_by_first(subset, limit) { is_ranking(ranking, subset) } by {
+    listed_once(subset, limit, ranking)
+  }
+}
+
+pub proof fn ranking_size(subset: Subset, ranking: [Int]) {
+  require is_ranking(ranking, subset)
+  decreases ranking.size
+  claim ranking.size == size_of(subset)
+
+  subsets.only_zero_is_empty(subset)
+  if ranking.size > 0 {
+    prove ranking == [ranking[0]] + ranking[1..]
+    ranking_splits(subset, ranking[0], ranking[1..])
+    ranking_size(without(subset, ranking[0]), ranking[1..])
+  }
+}
