@@ -8,19 +8,46 @@ pub type Judging {
   pub readonly verdicts: List<Verdict>,
   wins: [[Int; max_finalists]; max_finalists],  // by winner, and then by loser
 }
+  claim every winner in 0..max_finalists {
+    every loser in 0..max_finalists { @wins[winner][loser] == times(@verdicts, winner, loser) }
+  }
+
+spec fn times(verdicts: [Verdict], winner: Int, loser: Int) -> Int {
+  verdicts.count(verdict => verdict.winner == winner and verdict.loser == loser)
+}
+
+pub spec fn losses_to(verdicts: [Verdict], project: Int, rivals: Subset) -> Int {
+  verdicts.count(verdict => verdict.loser == project and has(rivals, verdict.winner))
+}
 
 pub fn Judging.new(size: FinalistCount, take verdicts: List<Verdict>) -> Judging {
   require verdicts.all(verdict => verdict.winner < size and verdict.loser < size)
+  claim result.size == size and result.verdicts == old verdicts
 
   var wins = [[0; max_finalists]; max_finalists]
-  for verdict in verdicts { wins[verdict.winner][verdict.loser] += 1 }
+  for at, verdict in verdicts {
+    invariant every winner in 0..max_finalists {
+      every loser in 0..max_finalists {
+        wins[winner][loser] == times(verdicts[..at], winner, loser)
+      }
+    }
+
+    wins[verdict.winner][verdict.loser] += 1
+  }
+
   Judging { size, verdicts, wins }
 }
 
 // Counts the verdicts that are contradicted by ranking `project` above all of `rivals`.
 pub fn Judging.losses(self, project: Project, rivals: Subset) -> Int {
+  claim result == losses_to(@verdicts, project, rivals)
+
   var total = 0
   for rival in 0..max_finalists {
+    invariant total == @verdicts.count(verdict => {
+      verdict.loser == project and has(rivals, verdict.winner) and verdict.winner < rival
+    })
+
     if has(rivals, rival) { total += @wins[rival][project] }
   }
 

@@ -1,6 +1,11 @@
 // Counts the best rankings, which are those that contradict the fewest verdicts, without listing
 // them. Sixteen finalists have about 21 trillion rankings, but only 65,536 subsets.
-import ./judging { Judging }
+part proofs/recurrence
+
+import ./judging { Judging, Verdict, losses_to }
+import ./meaning {
+  all_rankings, contradictions, is_above, is_member, is_ranking, led_by_first, with_leader,
+}
 import ./subsets { FinalistCount, Project, Subset, everyone, has, max_finalists, size_of, without }
 
 // A number of rankings for each project, and then for each place or each other project.
@@ -19,6 +24,18 @@ pub data Summary {
 data Best { contradicted: Int, rankings: Int }
 
 pub fn summarize(judging: Judging) -> Summary {
+  claim result.size == judging.size
+
+  // No ranking contradicts fewer verdicts, and the count is of all that contradict that many.
+  spec everything = all_rankings(everyone(judging.size))
+  spec winners =
+    everything.filter(ranking => contradictions(judging.verdicts, ranking) == result.contradicted)
+  claim every ranking in everything {
+    contradictions(judging.verdicts, ranking) >= result.contradicted
+  }
+
+  claim result.rankings == winners.size and winners.size > 0
+
   best = best_by_subset(judging)
   openings = openings_by_subset(judging, best)
   overall = best[everyone(judging.size)]
@@ -53,8 +70,15 @@ fn Summary.record(edit self, subset: Subset, leader: Project, rankings: Int) {
 }
 
 fn best_by_subset(judging: Judging) -> List<Best> {
+  claim result.size == everyone(judging.size) + 1 and are_best(judging.verdicts, result)
+
   var best = List<Best>()
-  for subset in 0..everyone(judging.size) + 1 { best.push(best_of(judging, best, subset)) }
+  for subset in 0..everyone(judging.size) + 1 {
+    invariant best.size == subset and are_best(judging.verdicts, best)
+
+    best.push(best_of(judging, best, subset))
+  }
+
   best
 }
 
@@ -62,12 +86,20 @@ fn best_by_subset(judging: Judging) -> List<Best> {
 // leader lost to the rest are contradicted in whatever order those come, so only their best
 // rankings matter. `smaller` has the answer for each subset before this one.
 fn best_of(judging: Judging, smaller: [Best], subset: Subset) -> Best {
+  proved require smaller.size == subset and are_best(judging.verdicts, smaller)
+  claim is_best_of(judging.verdicts, all_rankings(subset), result) and result.rankings > 0
+
+  proof subsets.only_zero_is_empty(subset)
   if subset == 0 { return Best { contradicted: 0, rankings: 1 } }
 
   var best = Best { contradicted: 0, rankings: 0 }
   for leader in 0..max_finalists {
+    invariant is_best_of(judging.verdicts, led_by_first(subset, leader), best)
+    invariant (best.rankings == 0) == every earlier in 0..leader { not has(subset, earlier) }
+
     if not has(subset, leader) { continue }
     rest = without(subset, leader)
+    proof best_with_leader(judging.verdicts, subset, leader, smaller[rest])
     contradicted = judging.losses(leader, rest) + smaller[rest].contradicted
     if best.rankings == 0 or contradicted < best.contradicted {
       best = Best { contradicted, rankings: smaller[rest].rankings }
