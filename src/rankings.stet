@@ -1,6 +1,6 @@
 // Counts the best rankings, which are those that contradict the fewest verdicts, without listing
 // them. Sixteen finalists have about 21 trillion rankings, but only 65,536 subsets.
-part proofs/recurrence
+part proofs/recurrence, proofs/counts
 
 import ./judging { Judging, Verdict, losses_to }
 import ./meaning {
@@ -36,6 +36,22 @@ pub fn summarize(judging: Judging) -> Summary {
 
   claim result.rankings == winners.size and winners.size > 0
 
+  claim every project in 0..judging.size {
+    every place in 0..judging.size {
+      result.places[project][place] == winners.count(ranking => ranking.get(place) == project)
+    }
+  } by {
+    place_is_counted(judging.verdicts, judging.size, result.contradicted, project, place)
+  }
+
+  claim every higher in 0..judging.size {
+    every lower in 0..judging.size {
+      result.above[higher][lower] == winners.count(ranking => is_above(ranking, higher, lower))
+    }
+  } by {
+    pair_is_counted(judging.verdicts, judging.size, result.contradicted, higher, lower)
+  }
+
   best = best_by_subset(judging)
   openings = openings_by_subset(judging, best)
   overall = best[everyone(judging.size)]
@@ -50,7 +66,17 @@ pub fn summarize(judging: Judging) -> Summary {
   // Any opening that leaves a subset, one of its leaders and any best ranking of the rest make up
   // one best ranking of everyone.
   for subset in 0..best.size {
+    invariant every question: Question {
+      recorded(summary, question) == total(judging.verdicts, best, openings[..subset], 0, question)
+    }
+
     for leader in 0..max_finalists {
+      invariant every question: Question {
+        recorded(summary, question)
+          == total(judging.verdicts, best, openings[..subset], 0, question)
+            + openings[subset] * decided(judging.verdicts, best, subset, leader, question)
+      }
+
       if not can_lead(judging, best, subset, leader) { continue }
       rankings = openings[subset] * best[without(subset, leader)].rankings
       summary.record(subset, leader, rankings)
@@ -62,9 +88,22 @@ pub fn summarize(judging: Judging) -> Summary {
 
 // Adds some rankings that end with `subset`, and have `leader` at the top of it.
 fn Summary.record(edit self, subset: Subset, leader: Project, rankings: Int) {
+  claim every question: Question {
+    recorded(self, question)
+      == recorded(old self, question) + if decides(subset, leader, question) { rankings } else { 0 }
+  }
+
   @places[leader][@size - size_of(subset)] += rankings
   rest = without(subset, leader)
   for other in 0..max_finalists {
+    invariant every higher in 0..max_finalists {
+      every lower in 0..max_finalists {
+        @above[higher][lower]
+          == (old @above)[higher][lower]
+            + if higher == leader and lower < other and has(rest, lower) { rankings } else { 0 }
+      }
+    }
+
     if has(rest, other) { @above[leader][other] += rankings }
   }
 }
@@ -113,6 +152,8 @@ fn best_of(judging: Judging, smaller: [Best], subset: Subset) -> Best {
 
 // Returns true if some best ranking of `subset` starts with `leader`.
 fn can_lead(judging: Judging, best: [Best], subset: Subset, leader: Project) -> Bool {
+  claim result == leads(judging.verdicts, best, subset, leader)
+
   rest = without(subset, leader)
   has(subset, leader)
     and judging.losses(leader, rest) + best[rest].contradicted == best[subset].contradicted
@@ -121,10 +162,22 @@ fn can_lead(judging: Judging, best: [Best], subset: Subset, leader: Project) -> 
 // For each subset, counts its openings: the ways in which a best ranking of everyone can fill the
 // top places and leave exactly that subset for the places below.
 fn openings_by_subset(judging: Judging, best: [Best]) -> List<Int> {
+  proved require best.size == everyone(judging.size) + 1 and are_best(judging.verdicts, best)
+  claim result.size == best.size and is_balanced(judging.verdicts, best, result, 0, max_finalists)
+
   var openings = List.filled(best.size, 0)
   openings[everyone(judging.size)] = 1
+  proof starts_balanced(judging.verdicts, best, openings)
   for subset in reverse 0..best.size {
+    invariant openings.size == best.size
+    invariant is_balanced(judging.verdicts, best, openings, subset, max_finalists)
+
+    proof enter_subset(judging.verdicts, best, openings, subset)
     for leader in 0..max_finalists {
+      invariant openings.size == best.size
+      invariant is_balanced(judging.verdicts, best, openings, subset, leader)
+
+      proof pass_on(judging.verdicts, best, openings, subset, leader)
       if can_lead(judging, best, subset, leader) {
         openings[without(subset, leader)] += openings[subset]
       }
