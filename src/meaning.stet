@@ -3,7 +3,7 @@
 part proofs/meaning
 
 import ./judging { Verdict }
-import ./subsets { Project, Subset, has, max_finalists, size_of, without }
+import ./subsets { FinalistCount, Project, Subset, everyone, has, max_finalists, size_of, without }
 
 pub spec fn is_member(subset: Subset, project: Int) -> Bool {
   0 <= project < max_finalists and has(subset, project)

@@ -52,6 +52,14 @@ pub fn summarize(judging: Judging) -> Summary {
     pair_is_counted(judging.verdicts, judging.size, result.contradicted, higher, lower)
   }
 
+  // Each project's counts across all places sum to the number of best rankings.
+  claim every project in 0..judging.size {
+    result.places[project][..judging.size].sum() == result.rankings
+  } by {
+    meaning.all_are_rankings(everyone(judging.size), max_finalists)
+    meaning.places_add_up(winners, judging.size, project, result.places[project][..judging.size])
+  }
+
   best = best_by_subset(judging)
   openings = openings_by_subset(judging, best)
   overall = best[everyone(judging.size)]

@@ -1,4 +1,5 @@
-// Shows that `all_rankings` lists each ranking once, and nothing else.
+// Shows that `all_rankings` lists each ranking once, and nothing else, and gives some general facts
+// about rankings.
 part of meaning
 
 proof fn ranking_splits(subset: Subset, leader: Project, rest: [Int]) {
@@ -57,5 +58,42 @@ pub proof fn ranking_size(subset: Subset, ranking: [Int]) {
     prove ranking == [ranking[0]] + ranking[1..]
     ranking_splits(subset, ranking[0], ranking[1..])
     ranking_size(without(subset, ranking[0]), ranking[1..])
+  }
+}
+
+proof fn count_within(rankings: [List<Int>], project: Int, counts: [Int]) {
+  require every ranking in rankings { ranking.all_distinct(each => each) }
+  require every place, count in counts {
+    count == rankings.count(ranking => ranking.get(place) == project)
+  }
+
+  decreases counts.size
+  claim counts.sum() == rankings.count(ranking => is_in_top(ranking, project, counts.size))
+
+  if counts.size > 0 { count_within(rankings, project, counts[..counts.size - 1]) }
+}
+
+spec fn is_in_top(ranking: [Int], project: Int, places: Int) -> Bool {
+  any place in 0..min(places, ranking.size) { ranking[place] == project }
+}
+
+// Every ranking gives a project exactly one place.
+pub proof fn places_add_up(
+  rankings: [List<Int>],
+  size: FinalistCount,
+  project: Project,
+  counts: [Int],
+) {
+  require project < size, counts.size == size
+  require every ranking in rankings { is_ranking(ranking, everyone(size)) }
+  require every place, count in counts {
+    count == rankings.count(ranking => ranking.get(place) == project)
+  }
+
+  claim counts.sum() == rankings.size
+
+  count_within(rankings, project, counts)
+  prove every ranking in rankings { is_in_top(ranking, project, size) } by {
+    ranking_size(everyone(size), ranking)
   }
 }
