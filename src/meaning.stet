@@ -52,3 +52,14 @@ pub spec fn led_by_first(subset: Subset, limit: Int) -> List<List<Int>> {
 pub spec fn with_leader(leader: Int, rankings: [List<Int>]) -> List<List<Int>> {
   rankings.map(ranking => [leader] + ranking)
 }
+
+// The rankings of the first `size` projects that no other ranking improves on.
+pub spec fn best_rankings(verdicts: [Verdict], size: FinalistCount) -> List<List<Int>> {
+  all_rankings(everyone(size)).filter(ranking => is_unbeaten(verdicts, size, ranking))
+}
+
+pub spec fn is_unbeaten(verdicts: [Verdict], size: FinalistCount, ranking: [Int]) -> Bool {
+  every other in all_rankings(everyone(size)) {
+    contradictions(verdicts, ranking) <= contradictions(verdicts, other)
+  }
+}

@@ -97,3 +97,41 @@ pub proof fn places_add_up(
     ranking_size(everyone(size), ranking)
   }
 }
+
+// The best rankings are those that contradict the fewest verdicts.
+pub proof fn best_have_fewest(verdicts: [Verdict], size: FinalistCount, fewest: Int) {
+  spec everything = all_rankings(everyone(size))
+  spec winners = everything.filter(ranking => contradictions(verdicts, ranking) == fewest)
+
+  require every ranking in everything { contradictions(verdicts, ranking) >= fewest }
+  require winners.size > 0
+
+  claim best_rankings(verdicts, size) == winners
+
+  prove everything.has(winners[0]) and contradictions(verdicts, winners[0]) == fewest
+  prove every ranking in everything {
+    is_unbeaten(verdicts, size, ranking) == (contradictions(verdicts, ranking) == fewest)
+  }
+}
+
+proof fn has_one_order(ranking: [Int], a: Int, b: Int) {
+  require ranking.all_distinct(each => each), a != b
+  decreases ranking.size
+  claim Int(is_above(ranking, a, b)) + Int(is_above(ranking, b, a))
+    == Int(ranking.has(a) and ranking.has(b))
+
+  if ranking.size > 0 { has_one_order(ranking[1..], a, b) }
+}
+
+// Every ranking puts a pair in exactly one of its two orders.
+pub proof fn orders_add_up(rankings: [List<Int>], subset: Subset, a: Project, b: Project) {
+  require has(subset, a), has(subset, b), a != b
+  require every ranking in rankings { is_ranking(ranking, subset) }
+  claim rankings.count(ranking => is_above(ranking, a, b))
+      + rankings.count(ranking => is_above(ranking, b, a))
+    == rankings.size
+
+  prove every ranking in rankings { is_above(ranking, a, b) != is_above(ranking, b, a) } by {
+    has_one_order(ranking, a, b)
+  }
+}

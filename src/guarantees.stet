@@ -1,0 +1,89 @@
+// What the organizers rely on, from the verdicts to the decisions. These claims speak only of the
+// best rankings themselves, and not of the counts that the code works with.
+import ./judging { Judging, Verdict }
+import ./meaning { best_rankings, contradictions, is_above, is_ranking }
+import ./prizes { Pair, decide, is_pair, most_even_pairs }
+import ./rankings { summarize }
+import ./subsets { FinalistCount, Project, everyone, max_finalists }
+
+pub proof fn settled_means_unanimous(judging: Judging, place: Int, project: Project) {
+  require 0 <= place < judging.size
+
+  spec best = best_rankings(judging.verdicts, judging.size)
+  claim (decide(summarize(judging), place) == :settled(project))
+    == every ranking in best { ranking.get(place) == project }
+
+  meaning.best_have_fewest(judging.verdicts, judging.size, summarize(judging).contradicted)
+  meaning.all_are_rankings(everyone(judging.size), max_finalists)
+  spec summary = summarize(judging)
+  prove best.size == summary.rankings > 0
+  prove is_ranking(best[0], everyone(judging.size))
+  prove if best[0].get(place) == project { project < judging.size }
+  prove every holder in 0..judging.size {
+    (summary.places[holder][place] == best.size)
+      == every ranking in best { ranking.get(place) == holder }
+  }
+
+  prove if decide(summary, place) is :settled(holder) { best[0].get(place) == holder }
+}
+
+// The harm to rule out: a project takes a prize that another has as good a case for. Any ranking at
+// all that gives a settled prize to someone else contradicts more verdicts than it has to.
+pub proof fn no_rival_has_as_good_a_case(judging: Judging, place: Int, ranking: [Int]) {
+  require 0 <= place < judging.size, is_ranking(ranking, everyone(judging.size))
+  claim if decide(summarize(judging), place) is :settled(project)
+      and ranking.get(place) != project {
+    contradictions(judging.verdicts, ranking) > summarize(judging).contradicted
+  }
+
+  meaning.lists_each_ranking_once(everyone(judging.size), ranking)
+  meaning.best_have_fewest(judging.verdicts, judging.size, summarize(judging).contradicted)
+  if decide(summarize(judging), place) is :settled(project) {
+    settled_means_unanimous(judging, place, project)
+  }
+}
+
+// How many more of the rankings order a pair one way than the other.
+spec fn gap(rankings: [List<Int>], pair: Pair) -> Int {
+  above = rankings.count(ranking => is_above(ranking, pair.first, pair.second))
+  below = rankings.count(ranking => is_above(ranking, pair.second, pair.first))
+  max(above - below, below - above)
+}
+
+// A pair is named if the best rankings disagree on it, and no other pair has a smaller gap.
+pub proof fn named_pairs_are_the_most_even(judging: Judging, pair: Pair) {
+  spec best = best_rankings(judging.verdicts, judging.size)
+  claim most_even_pairs(summarize(judging)).has(pair)
+    == (is_pair(pair, judging.size) and gap(best, pair) < best.size and every other: Pair {
+      if is_pair(other, judging.size) { gap(best, pair) <= gap(best, other) }
+    })
+
+  meaning.best_have_fewest(judging.verdicts, judging.size, summarize(judging).contradicted)
+  meaning.all_are_rankings(everyone(judging.size), max_finalists)
+  prove every other: Pair {
+    if is_pair(other, judging.size) {
+      gap(best, other) == best.size - 2 * prizes.minority(summarize(judging), other)
+    }
+  } by {
+    meaning.orders_add_up(best, everyone(judging.size), other.first, other.second)
+  }
+}
+
+pub proof fn entry_order_is_ignored(verdicts: [Verdict], shuffled: [Verdict], size: FinalistCount) {
+  require is_permutation(verdicts, shuffled)
+  claim best_rankings(verdicts, size) == best_rankings(shuffled, size)
+
+  prove every ranking in meaning.all_rankings(everyone(size)) {
+    contradictions(verdicts, ranking) == contradictions(shuffled, ranking)
+  }
+
+  prove every ranking in meaning.all_rankings(everyone(size)) {
+    meaning.is_unbeaten(verdicts, size, ranking) == meaning.is_unbeaten(shuffled, size, ranking)
+  }
+
+  filter_same(
+    meaning.all_rankings(everyone(size)),
+    ranking => meaning.is_unbeaten(verdicts, size, ranking),
+    ranking => meaning.is_unbeaten(shuffled, size, ranking),
+  )
+}
