@@ -73,12 +73,9 @@ pub proof fn entry_order_is_ignored(verdicts: [Verdict], shuffled: [Verdict], si
   require is_permutation(verdicts, shuffled)
   claim best_rankings(verdicts, size) == best_rankings(shuffled, size)
 
+  // A count of verdicts doesn't depend on their order.
   prove every ranking in meaning.all_rankings(everyone(size)) {
     contradictions(verdicts, ranking) == contradictions(shuffled, ranking)
-  }
-
-  prove every ranking in meaning.all_rankings(everyone(size)) {
-    meaning.is_unbeaten(verdicts, size, ranking) == meaning.is_unbeaten(shuffled, size, ranking)
   }
 
   filter_same(

@@ -50,10 +50,6 @@ fn all_pairs(size: FinalistCount) -> List<Pair> {
 
   var pairs = List<Pair>()
   for first in 0..size {
-    invariant every pair: Pair {
-      pairs.has(pair) == (is_pair(pair, size) and pair.first < first)
-    }
-
     for second in first + 1..size {
       invariant every pair: Pair {
         pairs.has(pair)

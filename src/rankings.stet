@@ -120,11 +120,7 @@ fn best_by_subset(judging: Judging) -> List<Best> {
   claim result.size == everyone(judging.size) + 1 and are_best(judging.verdicts, result)
 
   var best = List<Best>()
-  for subset in 0..everyone(judging.size) + 1 {
-    invariant best.size == subset and are_best(judging.verdicts, best)
-
-    best.push(best_of(judging, best, subset))
-  }
+  for subset in 0..everyone(judging.size) + 1 { best.push(best_of(judging, best, subset)) }
 
   best
 }
@@ -177,12 +173,11 @@ fn openings_by_subset(judging: Judging, best: [Best]) -> List<Int> {
   openings[everyone(judging.size)] = 1
   proof starts_balanced(judging.verdicts, best, openings)
   for subset in reverse 0..best.size {
-    invariant openings.size == best.size
     invariant is_balanced(judging.verdicts, best, openings, subset, max_finalists)
 
     proof enter_subset(judging.verdicts, best, openings, subset)
     for leader in 0..max_finalists {
-      invariant openings.size == best.size
+      // The leaders before this one have passed on their part of the subset's share.
       invariant is_balanced(judging.verdicts, best, openings, subset, leader)
 
       proof pass_on(judging.verdicts, best, openings, subset, leader)

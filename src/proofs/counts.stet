@@ -101,7 +101,6 @@ proof fn decided_once(subset: Subset, leader: Project, ranking: [Int], question:
     == Int(decides(subset, leader, question)) + Int(does(ranking, question))
 
   meaning.ranking_size(without(subset, leader), ranking)
-  prove ([leader] + ranking)[1..] == ranking
   if question is :puts_above(higher, lower) {
     above_needs_presence(ranking, higher, lower)
     prove ranking.has(lower) == has(without(subset, leader), lower)
@@ -135,7 +134,6 @@ proof fn yes_with_leader(
     yes_with_leader(verdicts, subset, leader, earlier, cost, question)
     cost_with_leader(verdicts, leader, rest, last)
     decided_once(subset, leader, last, question)
-    prove with_leader(leader, rankings) == with_leader(leader, earlier) + [[leader] + last]
   }
 }
 
@@ -158,10 +156,7 @@ proof fn bound_holds_earlier(verdicts: [Verdict], subset: Subset, limit: Int, co
   decreases max_finalists - limit
   claim is_lower_bound(verdicts, led_by_first(subset, limit), cost)
 
-  if limit < max_finalists {
-    bound_holds_earlier(verdicts, subset, limit + 1, cost)
-    prove led_by_first(subset, limit).is_prefix_of(led_by_first(subset, limit + 1))
-  }
+  if limit < max_finalists { bound_holds_earlier(verdicts, subset, limit + 1, cost) }
 }
 
 proof fn answer_splits(
@@ -254,17 +249,6 @@ spec fn is_balanced(
   }
 }
 
-proof fn total_of_zeros(
-  verdicts: [Verdict],
-  best: [Best],
-  openings: [Int],
-  done: Int,
-  question: Question,
-) {
-  require every count in openings { count == 0 }
-  claim total(verdicts, best, openings, done, question) == 0
-}
-
 proof fn total_after_adding(
   verdicts: [Verdict],
   best: [Best],
@@ -285,9 +269,6 @@ proof fn total_after_adding(
   spec earlier = openings[..openings.size - 1]
   if at < earlier.size {
     total_after_adding(verdicts, best, earlier, done, question, at, more)
-    prove after[..earlier.size] == earlier.with_item_at(at, earlier[at] + more)
-  } else {
-    prove after[..earlier.size] == earlier
   }
 }
 
@@ -319,12 +300,6 @@ proof fn starts_balanced(verdicts: [Verdict], best: [Best], openings: [Int]) {
   require openings.size == best.size > 0
   require every subset, count in openings { count == Int(subset == best.size - 1) }
   claim is_balanced(verdicts, best, openings, best.size, max_finalists)
-
-  prove every question: Question {
-    total(verdicts, best, openings[..best.size - 1], best.size, question) == 0
-  } by {
-    total_of_zeros(verdicts, best, openings[..best.size - 1], best.size, question)
-  }
 }
 
 proof fn enter_subset(verdicts: [Verdict], best: [Best], openings: [Int], subset: Subset) {

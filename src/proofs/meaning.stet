@@ -5,10 +5,6 @@ part of meaning
 proof fn ranking_splits(subset: Subset, leader: Project, rest: [Int]) {
   claim is_ranking([leader] + rest, subset)
     == (has(subset, leader) and is_ranking(rest, without(subset, leader)))
-
-  spec whole = [leader] + rest
-  prove whole[0] == leader
-  prove every at in 0..rest.size { whole[at + 1] == rest[at] }
 }
 
 proof fn count_with_leader(leader: Int, rankings: [List<Int>], ranking: [Int]) {
@@ -26,7 +22,6 @@ proof fn listed_once(subset: Subset, limit: Int, ranking: [Int]) {
   claim led_by_first(subset, limit).count(listed => listed == ranking)
     == Int(is_ranking(ranking, subset) and (ranking.size == 0 or ranking[0] < limit))
 
-  subsets.only_zero_is_empty(subset)
   if subset == 0 or limit == 0 { return }
   leader = limit - 1
   listed_once(subset, leader, ranking)
@@ -36,7 +31,6 @@ proof fn listed_once(subset: Subset, limit: Int, ranking: [Int]) {
     if ranking.size > 0 and ranking[0] == leader {
       listed_once(rest, max_finalists, ranking[1..])
       ranking_splits(subset, leader, ranking[1..])
-      prove ranking == [leader] + ranking[1..]
     }
   }
 }
@@ -53,9 +47,7 @@ pub proof fn ranking_size(subset: Subset, ranking: [Int]) {
   decreases ranking.size
   claim ranking.size == size_of(subset)
 
-  subsets.only_zero_is_empty(subset)
   if ranking.size > 0 {
-    prove ranking == [ranking[0]] + ranking[1..]
     ranking_splits(subset, ranking[0], ranking[1..])
     ranking_size(without(subset, ranking[0]), ranking[1..])
   }
@@ -107,11 +99,6 @@ pub proof fn best_have_fewest(verdicts: [Verdict], size: FinalistCount, fewest: 
   require winners.size > 0
 
   claim best_rankings(verdicts, size) == winners
-
-  prove everything.has(winners[0]) and contradictions(verdicts, winners[0]) == fewest
-  prove every ranking in everything {
-    is_unbeaten(verdicts, size, ranking) == (contradictions(verdicts, ranking) == fewest)
-  }
 }
 
 proof fn has_one_order(ranking: [Int], a: Int, b: Int) {

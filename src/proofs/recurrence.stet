@@ -36,8 +36,6 @@ proof fn cost_with_leader(verdicts: [Verdict], leader: Project, rest: Subset, ra
   if verdicts.last() is some(verdict) {
     cost_with_leader(verdicts[..verdicts.size - 1], leader, rest, ranking)
     above_needs_presence(ranking, verdict.loser, verdict.winner)
-    prove ([leader] + ranking)[1..] == ranking
-    prove ranking.has(verdict.winner) == has(rest, verdict.winner)
   }
 }
 
