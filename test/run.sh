@@ -1,0 +1,40 @@
+#!/bin/sh
+# Runs the built program, $PROGRAM, on the largest field of finalists. It starts in an empty folder.
+set -eu
+
+expect_line() {
+  grep -qxF -- "$1" out || { echo "expected the line '$1', but got:"; cat out; exit 1; }
+}
+
+# With no verdicts, all 16! rankings are best. Every count is at its largest, and every pair ties.
+seq -f 'P%02g' 16 > finalists
+echo winner,loser | "$PROGRAM" --finalists finalists > out
+expect_line 'Best rankings, which contradict only that many: 20,922,789,888,000'
+test "$(grep -cE '^P[0-9]+( +1,307,674,368,000){16}$' out)" = 16
+expect_line 'Most evenly divided pairs (120 are tied)'
+test "$(grep -c settled out)" = 0
+
+# Each pair is judged 1,001 times, and the lower number wins by one verdict. The exception is P02
+# and P03, whose last verdict is missing.
+awk 'BEGIN {
+  print "winner,loser"
+  for (a = 1; a <= 16; a++) for (b = a + 1; b <= 16; b++) {
+    for (n = 0; n < 500; n++) printf "P%02d,P%02d\nP%02d,P%02d\n", a, b, b, a
+    if (a != 2 || b != 3) printf "P%02d,P%02d\n", a, b
+  }
+}' > verdicts.csv
+"$PROGRAM" --prizes 4 verdicts.csv > out
+expect_line 'Verdicts: 120,119'
+expect_line 'Fewest verdicts that a ranking must contradict: 60,000'
+expect_line '1st  settled  P01'
+expect_line '2nd  open     P02 (1) or P03 (1)'
+expect_line '4th  settled  P04'
+expect_line 'P02 is above P03 in 1 and below in 1'
+
+# A seventeenth finalist is refused, with no report.
+echo P01,P17 >> verdicts.csv
+code=0
+"$PROGRAM" verdicts.csv > out 2> err || code=$?
+test "$code" = 1
+test ! -s out
+grep -qF 'line 120121: "P17" is one more than the limit of 16 finalists' err
