@@ -1,0 +1,9 @@
+judge,winner,loser
+Ann,Atlas,Beacon
+Ann,Beacon,Cinder
+Ann,Cinder,Echo
+Bo,Atlas,Drift
+Bo,Drift,Echo
+Bo,Cinder,Atlas
+Cy,Atlas,Cinder
+Cy,Beacon,Echo
