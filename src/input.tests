@@ -89,3 +89,19 @@ test "a list of finalists has no repeats, and at most sixteen names" {
     problem: :too_many_finalists("P17"),
   }
 }
+
+test "a later header takes none of the sixteen places" {
+  var text = "winner,loser\n"
+  for number in 1..16 {
+    if number == 9 { text.add("winner,loser\n") }
+    text.add("P{number},P{number + 1}\n")
+  }
+
+  contest = parse_contest(text)
+  expect contest.names.size == 16 and contest.judging.verdicts.size == 15
+}
+
+test "a project may be called Winner or Loser" {
+  expect verdicts_in("winner,loser\nWinner,Atlas\nwinner,loser\nAtlas,Loser\n")
+    == ["Winner > Atlas", "Atlas > Loser"]
+}
