@@ -1,0 +1,127 @@
+// Draws judges' sheets, writes them as CSV and joins them. What each verdict meant is known from
+// the draw, so these tests don't depend on how a header is recognized.
+import random
+import ./input { BadLine, parse_contest, parse_roster }
+import ./report
+
+// Two of the projects have the names of the headings, and two come close.
+table Entrant | title: Str {
+  atlas       | "Atlas"
+  winner      | "Winner"
+  loser       | "Loser"
+  winners     | "Winners"
+  closer      | "Closer"
+}
+
+// The ways that a heading gets typed or exported.
+type Typing = plain | upper | spaced | quoted | unicode_spaced | with_invisible
+
+fn Typing.cell(self, heading: Str) -> Text {
+  match self {
+    :plain => heading
+    :upper => heading.upper_ascii()
+    :spaced => " {heading}\t "
+    :quoted => "\"{heading}\""
+    :unicode_spaced => "\u{a0}{heading}\u{2003}"
+    :with_invisible => "\u{200b} {heading}"
+  }
+}
+
+type Column = Int where 0 <= it < 3
+
+// Three columns, of which the one that's left over has the judge.
+type Layout { winner: Column, loser: Column } where winner != loser
+
+fn Layout.row(self, winner: Str, loser: Str, judge: Str) -> Text {
+  var cells: List<Text> = [judge, judge, judge]
+  cells[@winner] = winner
+  cells[@loser] = loser
+  cells.join(",")
+}
+
+table JudgeHeading | cell: Str {
+  plain            | "judge"
+  blank            | ""
+  two_lines        | "\"Name of\njudge\""
+}
+
+type Sheet {
+  has_byte_order_mark: Bool,
+  has_blank_first_line: Bool,
+  has_crlf: Bool,
+  winner_typing: Typing,
+  loser_typing: Typing,
+  judge_heading: JudgeHeading,
+  draws: List<(Entrant, Entrant)>,
+}
+
+// Leaves out what can't be a verdict: a project against itself, and Winner against Loser.
+fn Sheet.verdicts(self) -> List<(Entrant, Entrant)> {
+  @draws.filter(pair => pair.0 != pair.1 and pair is not (:winner, :loser) | (:loser, :winner))
+}
+
+fn Sheet.csv(self, layout: Layout) -> Text {
+  var lines: List<Text> = if @has_blank_first_line { [""] } else { [] }
+  lines.push(
+    layout.row(@winner_typing.cell("winner"), @loser_typing.cell("loser"), @judge_heading.cell)
+  )
+  for (won, lost) in @verdicts() { lines.push(layout.row(won.title, lost.title, "Ann")) }
+
+  mark = if @has_byte_order_mark { "\u{feff}" } else { "" }
+  ending = if @has_crlf { "\r\n" } else { "\n" }
+  "{mark}{lines.join(ending)}{ending}"
+}
+
+fn joined(sheets: [Sheet], layout: Layout) -> Text {
+  sheets.map(sheet => sheet.csv(layout)).join("")
+}
+
+fn verdicts_of(sheets: [Sheet]) -> List<(Text, Text)> {
+  sheets.flat_map(sheet => sheet.verdicts().map(((won, lost)) => ("{won.title}", "{lost.title}")))
+}
+
+type Sheets = List<Sheet> where it.size > 0
+
+test "joined sheets have just the verdicts that the judges gave" (sheets: Sheets, layout: Layout) {
+  contest = parse_contest(joined(sheets, layout))
+  given = verdicts_of(sheets)
+  expect contest.judging.verdicts.map(verdict => {
+    (contest.names[verdict.winner], contest.names[verdict.loser])
+  }) == given
+
+  expect Set.of(contest.names) == Set.of(given.flat_map(((winner, loser)) => [winner, loser]))
+}
+
+fn report_of(text: Str) -> Text {
+  roster = parse_roster(Entrant.all.map(entrant => entrant.title).join("\n"))
+  report.render(parse_contest(text, roster), 3)
+}
+
+test "sheets joined in any order give the report of one sheet" (
+  sheets: Sheets,
+  layout: Layout,
+  seed: u64,
+) {
+  rows = verdicts_of(sheets).map(((winner, loser)) => "{winner},{loser}\n").join("")
+  var rng = random.new(seed), shuffled: List<Sheet> = copy sheets
+  rng.shuffle(edit shuffled)
+  expect report_of(joined(shuffled, layout)) == report_of("winner,loser\n{rows}")
+}
+
+test "a sheet with other columns is refused at its header" (
+  earlier: Sheets,
+  layout: Layout,
+  odd: Sheet,
+  odd_layout: Layout,
+) {
+  if odd_layout == layout { return }
+  above = joined(earlier, layout)
+  header_line = above.count("\n") + (if odd.has_blank_first_line { 2 } else { 1 })
+  _ = parse_contest(above + odd.csv(odd_layout)) catch BadLine { line, problem } {
+    expect line == header_line
+    expect problem.message().starts_with("this header differs from the first")
+    return
+  }
+
+  panic("the sheets were accepted")
+}
