@@ -12,6 +12,7 @@ pub data BadLine { line: Int, problem: Problem }
 pub type Problem =
   | bad_csv(csv.ErrorKind)
   | missing_header
+  | different_header
   | blank_name
   | unprintable_name
   | beats_itself(Text)
@@ -23,6 +24,8 @@ pub fn Problem.message(self) -> Text {
   match self {
     :bad_csv(kind) => "{kind.message()}"
     :missing_header => "expected a header with the columns winner and loser"
+    :different_header =>
+      "this header differs from the first: winner and loser have to be in the same columns"
     :blank_name => "a project's name is blank"
     :unprintable_name => "a project's name has a control character"
     :beats_itself(name) => "\"{name}\" is both the winner and the loser"
@@ -114,9 +117,89 @@ fn Roster.contest(self, verdicts: [Verdict]) -> Contest {
   }
 }
 
-// Reads CSV that has the columns winner and loser. Any other columns are ignored.
+// A later sheet's byte order mark is one of the invisible characters that this leaves out.
+fn heading_key(cell: Str) -> Text {
+  var visible = ""
+  for char in cell.chars {
+    if not unicode.is_default_ignorable(char) { visible.push_char(char) }
+  }
+
+  unicode.name_key(visible)
+}
+
+fn is_heading(cell: Str, heading: Str) -> Bool {
+  // Every cell of the input comes here, so its ASCII letters rule most out before a key is made.
+  if cell.bytes.any(byte => byte.is_letter() and not heading.has(byte.lower_ascii())) {
+    return false
+  }
+
+  cell.bytes.any(byte => byte.is_letter()) and heading_key(cell) == heading
+}
+
+fn has_both_headings(row: [Text]) -> Bool {
+  row.any(cell => is_heading(cell, "winner")) and row.any(cell => is_heading(cell, "loser"))
+}
+
+// The columns of the first header, which every sheet has to share.
+type Columns { winner: Size, loser: Size, count: Size }
+
+fn read_columns(text: Str) -> Columns {
+  var reader = csv.named_reader(text, ',')
+  reader.rename_columns(heading_key)
+  (some(winner), some(loser)) = (reader.names.find("winner"), reader.names.find("loser"))
+    else fail BadLine { line: reader.line, problem: :missing_header }
+
+  Columns { winner, loser, count: reader.names.size }
+}
+
+fn Columns.agree_with(self, header: [Text]) -> Bool {
+  if header.size <= max(@winner, @loser) { return false }
+
+  // A heading past the last column is from a second header, joined on with no line break.
+  extra = header[min(@count, header.size)..]
+  if extra.any(cell => is_heading(cell, "winner") or is_heading(cell, "loser")) { return false }
+  is_heading(header[@winner], "winner") and is_heading(header[@loser], "loser")
+}
+
+// Returns none for a header or an empty row.
+fn Roster.parse_row(edit self, row: [Text], columns: Columns) -> Verdict? {
+  if has_both_headings(row) {
+    if not columns.agree_with(row) { fail Problem.different_header }
+    return none
+  }
+
+  if row.size != columns.count { fail Problem.bad_csv(:wrong_cell_count) }
+
+  // A spreadsheet writes an empty row as a line of commas.
+  if row.all(cell => cell.is_blank()) { return none }
+  @parse_verdict(row[columns.winner], row[columns.loser])
+}
+
+fn starts_with_header(text: Str) -> Bool {
+  var reader = csv.reader(text, ',')
+  has_row = reader.next() catch _ { false }  // Malformed CSV is reported when the rows are read.
+  has_row and has_both_headings(reader.row)
+}
+
+// Removes the byte order mark from the start of each later sheet. The CSV reader only skips one at
+// the top, and would refuse a quote or a blank line after any other.
+fn without_sheet_marks(text: Str) -> Text {
+  marked_line = "\n\u{feff}"
+  var unmarked = "", rest = text
+  while rest.cut_text(marked_line) is (before, some(after)) {
+    unmarked.add(before)
+    unmarked.add(if starts_with_header(after) { "\n" } else { marked_line })
+    rest = after
+  }
+
+  unmarked.add(rest)
+  unmarked
+}
+
+// Reads CSV that has the columns winner and loser. Any other columns are ignored. It may be several
+// sheets joined end to end, each with its own header.
 pub fn parse_contest(text: Str, take roster: Roster = Roster.open()) -> Contest {
-  verdicts = parse_verdicts(text, edit roster) catch csv.ParseError(e) {
+  verdicts = parse_verdicts(without_sheet_marks(text), edit roster) catch csv.ParseError(e) {
     fail BadLine { line: e.line, problem: :bad_csv(e.kind) }
   }
 
@@ -124,20 +207,17 @@ pub fn parse_contest(text: Str, take roster: Roster = Roster.open()) -> Contest 
 }
 
 fn parse_verdicts(text: Str, edit roster: Roster) -> List<Verdict> {
-  var reader = csv.named_reader(text, ',')
-  reader.rename_columns(heading => unicode.name_key(heading))
-  (some(winner), some(loser)) = (reader.names.find("winner"), reader.names.find("loser"))
-    else fail BadLine { line: reader.line, problem: :missing_header }
+  columns = read_columns(text)
 
-  var verdicts = List<Verdict>()
+  // A named reader would refuse a header of another width before it could be recognized. This one
+  // begins at the first header, which is skipped like any other.
+  var reader = csv.reader(text, ','), verdicts = List<Verdict>()
   while reader.next() {
-    // A spreadsheet writes an empty row as a line of commas.
-    if reader.row.all(cell => cell.is_blank()) { continue }
-    verdict = roster.parse_verdict(reader.row[winner], reader.row[loser]) catch problem {
+    parsed = roster.parse_row(reader.row, columns) catch problem {
       fail BadLine { line: reader.line, problem }
     }
 
-    verdicts.push(verdict)
+    if parsed is some(verdict) { verdicts.push(verdict) }
   }
 
   verdicts

@@ -105,3 +105,54 @@ test "a project may be called Winner or Loser" {
   expect verdicts_in("winner,loser\nWinner,Atlas\nwinner,loser\nAtlas,Loser\n")
     == ["Winner > Atlas", "Atlas > Loser"]
 }
+
+test "a later header's other cells make no difference" {
+  header = each("winner,loser", "winner,loser,,", "winner,loser,Winner", "winner,loser,\u{1b}")
+  expect verdicts_in("winner,loser,judge\nA,B,Ann\n{header}\nB,C,Bo\n") == ["A > B", "B > C"]
+}
+
+test "a spreadsheet's later sheet may begin with a quote or a blank line" {
+  header = each("\u{feff}\"winner\",\"loser\"", "\u{feff}\r\nwinner,loser")
+  expect verdicts_in("winner,loser\r\nA,B\r\n{header}\r\nB,C\r\n") == ["A > B", "B > C"]
+}
+
+test "both headings in other columns are refused, however wide the row is" {
+  header =
+    each("winner,loser", "judge,loser,winner", "winner,judge,loser", "round,judge,winner,loser")
+  expect parse_contest("judge,winner,loser\nAnn,A,B\n{header}\n") fails BadLine {
+    line: 3,
+    problem: :different_header,
+  }
+}
+
+test "sheets that run together on one line are refused" {
+  expect parse_contest("winner,loser\nA,Bwinner,loser\nB,C\n") fails BadLine {
+    line: 2,
+    problem: :bad_csv(:wrong_cell_count),
+  }
+
+  // The second sheet is empty, and the third has its columns the other way round.
+  expect parse_contest(
+    "winner,loser,judge\nA,B,Ann\nwinner,loser,judgeloser,winner,judge\nC,B,Cy\n"
+  ) fails BadLine { line: 3, problem: :different_header }
+}
+
+test "a mistake in a later sheet is refused, with its line in the whole input" {
+  above = "winner,loser\nA,B\n\n\u{feff}\"winner\",\"loser\"\nB,C\n"
+  expect error_in("{above}C,c\n") == "6: \"C\" is both the winner and the loser"
+  (rows, kind) = each(
+    ("A\n", csv.ErrorKind.wrong_cell_count),
+    (",,\n", csv.ErrorKind.wrong_cell_count),
+    ("winner,\"loser\n", csv.ErrorKind.unclosed_quote),
+    ("winner, \"loser\"\n", csv.ErrorKind.bare_quote),
+    ("\u{feff}\"A\",C\n", csv.ErrorKind.bare_quote),
+  )
+  expect error_in(above + rows) == "6: {kind.message()}"
+}
+
+test "every verdict has as many cells as the first header" {
+  expect parse_contest("winner,loser\nA,B\nwinner,loser,judge\nB,C,Bo\n") fails BadLine {
+    line: 4,
+    problem: :bad_csv(:wrong_cell_count),
+  }
+}
