@@ -31,6 +31,11 @@ expect_line '2nd  open     P02 (1) or P03 (1)'
 expect_line '4th  settled  P04'
 expect_line 'P02 is above P03 in 1 and below in 1'
 
+# The same verdicts give the same report when each is on a spreadsheet's sheet of its own.
+awk 'NR > 1 { printf "\357\273\277\"Winner\",\"Loser\"\r\n%s\r\n", $0 }' verdicts.csv > joined.csv
+"$PROGRAM" --prizes 4 joined.csv > joined_out
+cmp out joined_out
+
 # A seventeenth finalist is refused, with no report.
 echo P01,P17 >> verdicts.csv
 code=0
