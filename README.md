@@ -39,6 +39,16 @@ Build it with `stet build -o tmp/prizes`. The verdicts are CSV, with one on each
 
 It exits with 0 after a report, whether or not the prizes are settled. It exits with 1 for a mistake in the input, 2 for a wrong option or a file that can't be read, and 3 if the report can't be written.
 
+## Joining sheets
+Judges' sheets can be joined end to end, in any order, with their headers left in. Each has to have the same columns, and end with a line break.
+
+    $ cat ann.csv bo.csv cy.csv | tmp/prizes
+
+- A later row that has the headings `winner` and `loser` in the same columns as the first header is skipped. Its case, its spacing, a byte order mark and its other cells make no difference.
+- A row that has both headings in any other columns is refused, since the verdicts under it could be read backwards.
+- A row with only one of those words is a verdict, so a project may be called Winner or Loser. But **a project called Winner can't be compared with one called Loser**, because that row would be taken for a header.
+- Lines in messages are counted from the top of the whole input.
+
 ## What's proved
 These hold for any verdicts on up to sixteen finalists, once they've been read and whenever the count finishes. src/meaning.stet defines the terms, and the claims are on `summarize` in src/rankings.stet, and in src/guarantees.stet.
 - No ranking contradicts fewer verdicts than the number found, and each ranking that contradicts just that many is counted once.
@@ -49,5 +59,6 @@ These hold for any verdicts on up to sixteen finalists, once they've been read a
 
 ## What's only tested
 - Reading the files, matching names to projects, the options, and putting the results into the report.
+- That joined sheets give the report of one sheet, that no header is counted as a verdict, and that no verdict is read backwards. src/sheets.tests draws the sheets.
 - That renaming the projects changes nothing else, and that reordering the rows leaves the report the same.
 - That the count finishes. Indexes and overflow are checked at run time where they aren't proved. test/run.sh runs the largest counts, where all 16! rankings are best.
