@@ -1,5 +1,7 @@
 // These tests run the real main on a simulated machine.
 import server/scenarios { CommandResult, run_command, start_command, write_file }
+import ./model
+import ./model_report { expected_report }
 
 const chain = "winner,loser\nA,B\nB,C\nC,D\n"
 
@@ -152,5 +154,78 @@ test "headers alone are no verdicts" with scenarios {
   with_tool(() => {
     expect run_command("", input: "winner,loser\nwinner,loser\n")
       == refusal(1, "standard input: there are no verdicts")
+  })
+}
+
+// These are in the order of their names, which isn't the order of their bytes.
+table Entrant | usual: Str   | shouted: Str {
+  atlas       | "atlas"      | "ATLAS"
+  beacon      | "Beacon"     | "BEACON"
+  cafe        | "café 2"     | "CAFÉ 2"
+  eat         | "Eat, Sleep" | "EAT, SLEEP"
+  winner      | "Winner"     | "WINNER"
+  zed         | "z"          | "Z"
+}
+
+// A project's name, as someone typed it.
+type Typed { entrant: Entrant, is_shouted: Bool, is_spaced: Bool }
+
+fn Typed.spelling(self) -> Text {
+  if @is_shouted { @entrant.shouted } else { @entrant.usual }
+}
+
+fn Typed.text(self) -> Text {
+  if @is_spaced { " {@spelling().replace(" ", "  ")} " } else { @spelling() }
+}
+
+type Draws = List<(Typed, Typed)> where it.size <= 30
+
+// Returns each project once, as it was first typed.
+fn first_mentions(mentions: [Typed]) -> List<Typed> {
+  var firsts = List<Typed>()
+  for typed in mentions {
+    if firsts.all(first => first.entrant != typed.entrant) { firsts.push(typed) }
+  }
+
+  firsts
+}
+
+// The model numbers the projects as they're met, and the program numbers them by name.
+test "the report is the one that a list of every ranking gives" (
+  draws: Draws,
+  roster_start: List<Typed>?,
+  prize_draw: u8?,
+) with scenarios {
+  rows = draws.filter(((winner, loser)) => winner.entrant != loser.entrant)
+  mentions = rows.flat_map(((winner, loser)) => [winner, loser])
+  finalists = first_mentions((roster_start else []) + mentions)
+  if finalists.is_empty() { return }
+
+  entrants = finalists.map(typed => typed.entrant)
+  names = finalists.map(finalist => {
+    if roster_start is not none { return finalist.spelling() }
+    spellings = mentions.filter(typed => typed.entrant == finalist.entrant).map(it => it.spelling())
+    spellings.sorted()[0]
+  })
+
+  listed = Entrant.all.filter_map(entrant => entrants.find(entrant)).map(number => names[number])
+  verdicts = rows.map(((winner, loser)) => {
+    (some(won), some(lost)) = (entrants.find(winner.entrant), entrants.find(loser.entrant))
+      else panic("everyone who's mentioned is a finalist")
+    (Int(won), Int(lost))
+  })
+
+  prizes = if prize_draw is some(draw) { Int(draw) % names.size + 1 } else { min(3, names.size) }
+  stdout =
+    expected_report(names, listed, verdicts, model.best_rankings(names.size, verdicts), prizes)
+
+  lines = rows.map(((winner, loser)) => "\"{loser.text()}\",Ann,\"{winner.text()}\"\n")
+  var command = "verdicts.csv"
+  if prize_draw is not none { command.add(" --prizes {prizes}") }
+  if roster_start is not none { command.add(" --finalists finalists.txt") }
+  with_tool(() => {
+    write_file("verdicts.csv", "loser,judge,winner\n{lines.join("")}")
+    write_file("finalists.txt", finalists.map(typed => typed.text()).join("\n"))
+    expect run_command(command) == CommandResult { stdout }
   })
 }
