@@ -1,6 +1,7 @@
 import random
 import ./input
 import ./model
+import ./model_report { expected_report }
 
 fn report_of(rows: Str, prize_count: Int) -> Text {
   render(input.parse_contest("winner,loser\n{rows}"), prize_count)
@@ -94,4 +95,43 @@ fn findings(verdicts: model.Verdicts, names: [Text]) -> List<Text> {
 test "renaming the projects changes only their names" (draws: List<(u8, u8)>, seed: u64) {
   verdicts = verdicts_on_eight(draws)
   expect findings(verdicts, shuffled(letters, seed)) == findings(verdicts, letters)
+}
+
+// A large field has too many rankings to list. But if it's made of tiers, and each project has
+// beaten all those in the tiers below, then a best ranking is a best ranking of each tier in turn.
+// Returns the verdicts and the best rankings. Each tier gets up to `draws` verdicts of its own.
+fn tiered_field(tiers: [Int], draws: Int, seed: u64) -> (model.Verdicts, List<List<Int>>) {
+  var rng = random.new(seed), verdicts = model.Verdicts(), best: List<List<Int>> = [[]], start = 0
+  for size in tiers {
+    drawn = List.filled_by(draws, _ => (u8(rng.below(size)), u8(rng.below(size))))
+    within = model.verdicts_among(size, drawn)
+    verdicts += within.map(((winner, loser)) => (start + winner, start + loser))
+    for higher in 0..start {
+      verdicts += List.filled_by(size, lower => (higher, start + lower))
+    }
+
+    endings = model.best_rankings(size, within).map(ranking => ranking.map(at => start + at))
+    best = best.flat_map(opening => endings.map(ending => opening + ending))
+    start += size
+  }
+
+  (verdicts, best)
+}
+
+test "a large field's report is the one that a list of its best rankings gives" {
+  (tiers, draws): (List<Int>, Int) = each(
+    ([1, 7], 0),           // The counts of rankings and of pairs pass 1,000.
+    ([3, 2, 4, 4, 3], 0),  // So do those of places.
+    ([6, 1, 4], 5),
+    ([2, 5, 6], 12),
+    ([5, 6, 4], 9),
+    ([4, 1, 6, 5], 7),
+    ([6, 5, 5], 2000),  // The counts of verdicts pass 1,000.
+  )
+  seed = each(u64(1), 2)
+  (verdicts, best) = tiered_field(tiers, draws, seed)
+  listed = List.filled_by(tiers.sum(), number => "Table {number.zero_pad(2)}")
+  names = shuffled(listed, seed)
+  expect report_of(rows_of(shuffled(verdicts, seed), names), names.size)
+    == expected_report(names, listed, verdicts, best, names.size)
 }
