@@ -20,7 +20,8 @@
 - With fewer than three finalists, each place has a prize by default. Asking for more prizes than places is an error.
 - Names that differ only in case, spacing, invisible characters or how an accent was typed are one project. The report uses the spelling in the list of finalists, or else the one that sorts first.
 - Projects and pairs are listed in the order of their names, which says nothing about merit.
-- Headings may be in any case, and the first header may have them in any order. Invisible characters, and spaces around a heading, are ignored. Blank lines, and rows whose cells are all blank, are skipped.
+- Headings may be in any case, and the first header may have them in any order. Invisible characters, and spaces around a heading, are ignored. The first header can't have winner or loser twice, but its other headings may repeat.
+- Empty lines are skipped, even above the first header. So are rows whose cells are all blank, if they have as many cells as that header.
 - Any row that has both headings is taken for a header, even if one of them is a judge's name or a note.
 - A later header with a heading past the first header's last column differs from the first, since it may be two headers that have run together.
 - These are errors: text that isn't UTF-8, malformed CSV, a blank name, a name with a control character, a project that beats itself, a seventeenth finalist, a finalist listed twice, and having no finalists at all.

@@ -140,16 +140,32 @@ fn has_both_headings(row: [Text]) -> Bool {
   row.any(cell => is_heading(cell, "winner")) and row.any(cell => is_heading(cell, "loser"))
 }
 
+// A spreadsheet writes an empty row as a line of commas.
+fn is_empty_row(row: [Text]) -> Bool { row.all(cell => cell.is_blank()) }
+
 // The columns of the first header, which every sheet has to share.
 type Columns { winner: Size, loser: Size, count: Size }
 
-fn read_columns(text: Str) -> Columns {
-  var reader = csv.named_reader(text, ',')
-  reader.rename_columns(heading_key)
-  (some(winner), some(loser)) = (reader.names.find("winner"), reader.names.find("loser"))
-    else fail BadLine { line: reader.line, problem: :missing_header }
+fn parse_header(row: [Text]) -> Columns {
+  keys = row.map(cell => heading_key(cell))
+  (some(winner), some(loser)) =
+    (keys.find("winner"), keys.find("loser")) else fail Problem.missing_header
+  if keys.count(key => key == "winner" or key == "loser") > 2 {
+    fail Problem.bad_csv(:duplicate_column)
+  }
 
-  Columns { winner, loser, count: reader.names.size }
+  Columns { winner, loser, count: row.size }
+}
+
+// The first sheet may begin with empty rows, as a later one may.
+fn read_columns(text: Str) -> Columns {
+  var reader = csv.reader(text, ',')
+  while reader.next() {
+    if is_empty_row(reader.row) { continue }
+    return parse_header(reader.row) catch problem { fail BadLine { line: reader.line, problem } }
+  }
+
+  fail BadLine { line: 1, problem: :missing_header }
 }
 
 fn Columns.agree_with(self, header: [Text]) -> Bool {
@@ -169,16 +185,14 @@ fn Roster.parse_row(edit self, row: [Text], columns: Columns) -> Verdict? {
   }
 
   if row.size != columns.count { fail Problem.bad_csv(:wrong_cell_count) }
-
-  // A spreadsheet writes an empty row as a line of commas.
-  if row.all(cell => cell.is_blank()) { return none }
+  if is_empty_row(row) { return none }
   @parse_verdict(row[columns.winner], row[columns.loser])
 }
 
-fn starts_with_header(text: Str) -> Bool {
+fn can_start_sheet(text: Str) -> Bool {
   var reader = csv.reader(text, ',')
   has_row = reader.next() catch _ { false }  // Malformed CSV is reported when the rows are read.
-  has_row and has_both_headings(reader.row)
+  has_row and (has_both_headings(reader.row) or is_empty_row(reader.row))
 }
 
 // Removes the byte order mark from the start of each later sheet. The CSV reader only skips one at
@@ -188,7 +202,7 @@ fn without_sheet_marks(text: Str) -> Text {
   var unmarked = "", rest = text
   while rest.cut_text(marked_line) is (before, some(after)) {
     unmarked.add(before)
-    unmarked.add(if starts_with_header(after) { "\n" } else { marked_line })
+    unmarked.add(if can_start_sheet(after) { "\n" } else { marked_line })
     rest = after
   }
 
@@ -210,7 +224,7 @@ fn parse_verdicts(text: Str, edit roster: Roster) -> List<Verdict> {
   columns = read_columns(text)
 
   // A named reader would refuse a header of another width before it could be recognized. This one
-  // begins at the first header, which is skipped like any other.
+  // begins at the top, and skips the first header like any other.
   var reader = csv.reader(text, ','), verdicts = List<Verdict>()
   while reader.next() {
     parsed = roster.parse_row(reader.row, columns) catch problem {

@@ -156,3 +156,25 @@ test "every verdict has as many cells as the first header" {
     problem: :bad_csv(:wrong_cell_count),
   }
 }
+
+test "a sheet that begins with an empty row can come first or later" {
+  sheet = each(",\nwinner,loser\nB,C\n", "\u{feff}\"\",\"\"\r\nwinner,loser\r\nB,C\r\n")
+  expect verdicts_in("{sheet}winner,loser\nA,B\n") == ["B > C", "A > B"]
+  expect verdicts_in("winner,loser\nA,B\n{sheet}") == ["A > B", "B > C"]
+}
+
+test "a sheet whose other columns share a heading can come first or later" {
+  sheet = "winner,loser,note,Note\nB,C,,\n"
+  expect verdicts_in("{sheet}winner,loser,note,room\nA,B,,\n") == ["B > C", "A > B"]
+  expect verdicts_in("winner,loser,note,room\nA,B,,\n{sheet}") == ["A > B", "B > C"]
+}
+
+test "the header has to be the first row that isn't empty" {
+  expect error_in(",\n\nA,B\nwinner,loser\n")
+    == "3: expected a header with the columns winner and loser"
+  expect error_in(",\n") == "1: expected a header with the columns winner and loser"
+  expect parse_contest(",,\nloser,winner,Loser\n") fails BadLine {
+    line: 2,
+    problem: :bad_csv(:duplicate_column),
+  }
+}

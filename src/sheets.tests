@@ -45,9 +45,17 @@ table JudgeHeading | cell: Str {
   two_lines        | "\"Name of\njudge\""
 }
 
+// A spreadsheet exports the empty rows above a header too.
+table Margin  | lines: List<Text> {
+  nothing     | []
+  blank_line  | [""]
+  empty_row   | [",,"]
+  quoted_rows | [`"","",""`, "", `" ",,`]
+}
+
 type Sheet {
   has_byte_order_mark: Bool,
-  has_blank_first_line: Bool,
+  margin: Margin,
   has_crlf: Bool,
   winner_typing: Typing,
   loser_typing: Typing,
@@ -61,7 +69,7 @@ fn Sheet.verdicts(self) -> List<(Entrant, Entrant)> {
 }
 
 fn Sheet.csv(self, layout: Layout) -> Text {
-  var lines: List<Text> = if @has_blank_first_line { [""] } else { [] }
+  var lines: List<Text> = @margin.lines
   lines.push(
     layout.row(@winner_typing.cell("winner"), @loser_typing.cell("loser"), @judge_heading.cell)
   )
@@ -116,7 +124,7 @@ test "a sheet with other columns is refused at its header" (
 ) {
   if odd_layout == layout { return }
   above = joined(earlier, layout)
-  header_line = above.count("\n") + (if odd.has_blank_first_line { 2 } else { 1 })
+  header_line = above.count("\n") + odd.margin.lines.size + 1
   _ = parse_contest(above + odd.csv(odd_layout)) catch BadLine { line, problem } {
     expect line == header_line
     expect problem.message().starts_with("this header differs from the first")
