@@ -1,7 +1,7 @@
 // Draws judges' sheets, writes them as CSV and joins them. What each verdict meant is known from
 // the draw, so these tests don't depend on how a header is recognized.
 import random
-import ./input { BadLine, parse_contest, parse_roster }
+import ./input { BadLine, Contest, parse_contest, parse_roster }
 import ./report
 
 // Two of the projects have the names of the headings, and two come close.
@@ -88,15 +88,18 @@ fn verdicts_of(sheets: [Sheet]) -> List<(Text, Text)> {
   sheets.flat_map(sheet => sheet.verdicts().map(((won, lost)) => ("{won.title}", "{lost.title}")))
 }
 
+fn verdicts_in(contest: Contest) -> List<(Text, Text)> {
+  contest.judging.verdicts.map(verdict => {
+    (contest.names[verdict.winner], contest.names[verdict.loser])
+  })
+}
+
 type Sheets = List<Sheet> where it.size > 0
 
 test "joined sheets have just the verdicts that the judges gave" (sheets: Sheets, layout: Layout) {
   contest = parse_contest(joined(sheets, layout))
   given = verdicts_of(sheets)
-  expect contest.judging.verdicts.map(verdict => {
-    (contest.names[verdict.winner], contest.names[verdict.loser])
-  }) == given
-
+  expect verdicts_in(contest) == given
   expect Set.of(contest.names) == Set.of(given.flat_map(((winner, loser)) => [winner, loser]))
 }
 
@@ -132,4 +135,55 @@ test "a sheet with other columns is refused at its header" (
   }
 
   panic("the sheets were accepted")
+}
+
+// Rows that can't be understood as a verdict.
+table Mistake     | winner: Str | loser: Str    | judge: Str {
+  no_winner       | ""          | "Atlas"       | ""
+  no_loser        | "Atlas"     | " "           | ""
+  only_a_judge    | ""          | ""            | "Ann"
+  invisible_name  | "\u{ad}"    | "Atlas"       | "Ann"
+  control_in_name | "Atlas"     | "Clo\u{7}ser" | "Ann"
+  beats_itself    | "Atlas"     | " ATLAS"      | "Ann"
+  heading_twice   | "Winner"    | "Winner"      | "Ann"
+  misspelled      | "Atlas"     | "Closr"       | "Ann"
+  unquoted_comma  | "Atlas"     | "Closer"      | "Smith, Ann"
+  quote_in_a_cell | "Atlas"     | "Closer"      | `Ann "A" Smith`
+}
+
+test "one row that can't be understood is refused, wherever it is" (
+  earlier: Sheets,
+  mistake: Mistake,
+  rest_of_sheet: List<Bool>,
+  later: List<Sheet>,
+  layout: Layout,
+) {
+  above = joined(earlier, layout)
+  bad_row = layout.row(mistake.winner, mistake.loser, mistake.judge)
+  rows =
+    rest_of_sheet.map(is_empty => if is_empty { ",," } else { layout.row("Atlas", "Closer", "Bo") })
+  text = "{above}{([bad_row] + rows).join("\n")}\n{joined(later, layout)}"
+  _ = report_of(text) catch BadLine { line, .. } {
+    expect line == above.count("\n") + 1
+    return
+  }
+
+  panic("the row was accepted")
+}
+
+fn unmarked(name: Str) -> Text { name.trim_suffix("\u{feff}") }
+
+// The join may be harmless, if the next sheet begins with a blank line.
+test "a missing line break between sheets never changes the verdicts" (
+  earlier: Sheets,
+  later: Sheets,
+  layout: Layout,
+  later_layout: Layout?,
+) {
+  above = joined(earlier, layout).trim_suffix("\n").trim_suffix("\r")
+  contest = parse_contest(above + joined(later, later_layout else layout)) catch _ { return }
+
+  // Its byte order mark can then end up on a name, which is still the same project's.
+  found = verdicts_in(contest).map(((won, lost)) => (unmarked(won), unmarked(lost)))
+  expect found == verdicts_of(earlier + later)
 }
