@@ -24,6 +24,11 @@ pub proof fn settled_means_unanimous(judging: Judging, place: Int, project: Proj
       == every ranking in best { ranking.get(place) == holder }
   }
 
+  if every ranking in best { ranking.get(place) == project } {
+    prove summary.places[project][place] == summary.rankings
+    prove decide(summary, place) != :open
+  }
+
   prove if decide(summary, place) is :settled(holder) { best[0].get(place) == holder }
 }
 

@@ -22,6 +22,8 @@ pub spec fn losses_to(verdicts: [Verdict], project: Int, rivals: Subset) -> Int 
 
 pub fn Judging.new(size: FinalistCount, take verdicts: List<Verdict>) -> Judging {
   require verdicts.all(verdict => verdict.winner < size and verdict.loser < size)
+  claim never panics
+  claim terminates
   claim result.size == size and result.verdicts == old verdicts
 
   var wins = [[0; max_finalists]; max_finalists]

@@ -9,6 +9,8 @@ pub data Pair { first: Project, second: Project }
 
 pub fn decide(summary: Summary, place: Int) -> Prize {
   require 0 <= place < summary.size
+  claim never panics
+  claim terminates
   claim match result {
     :settled(project) =>
       project < summary.size and summary.places[project][place] == summary.rankings
@@ -31,6 +33,8 @@ pub fn minority(summary: Summary, pair: Pair) -> Int {
 // Returns every pair that ties for the most even division, since only a name or the entry order
 // could choose among them. There are none if the best rankings agree on every pair.
 pub fn most_even_pairs(summary: Summary) -> List<Pair> {
+  claim never panics
+  claim terminates
   claim every pair: Pair {
     result.has(pair)
       == (is_pair(pair, summary.size) and minority(summary, pair) > 0 and every other: Pair {

@@ -1,6 +1,6 @@
 // Counts the best rankings, which are those that contradict the fewest verdicts, without listing
 // them. Sixteen finalists have about 21 trillion rankings, but only 65,536 subsets.
-part proofs/recurrence, proofs/counts
+part proofs/recurrence, proofs/counts, proofs/bounds
 
 import ./judging { Judging, Verdict, losses_to }
 import ./meaning {
@@ -24,6 +24,8 @@ pub data Summary {
 data Best { contradicted: Int, rankings: Int }
 
 pub fn summarize(judging: Judging) -> Summary {
+  claim never panics
+  claim terminates
   claim result.size == judging.size
 
   // No ranking contradicts fewer verdicts, and the count is of all that contradict that many.
@@ -86,6 +88,9 @@ pub fn summarize(judging: Judging) -> Summary {
       }
 
       if not can_lead(judging, best, subset, leader) { continue }
+      proof partial_sums_fit(judging.verdicts, best, openings, subset, leader)
+      proof share_fits(judging.verdicts, best, openings, subset, leader)
+      proof subsets.fits_within(subset, judging.size)
       rankings = openings[subset] * best[without(subset, leader)].rankings
       summary.record(subset, leader, rankings)
     }
@@ -96,9 +101,19 @@ pub fn summarize(judging: Judging) -> Summary {
 
 // Adds some rankings that end with `subset`, and have `leader` at the top of it.
 fn Summary.record(edit self, subset: Subset, leader: Project, rankings: Int) {
+  proved require has(subset, leader) and size_of(subset) <= @size
+  proved require 0 <= rankings <= most_rankings
+  proved require every question: Question { recorded(self, question) <= most_rankings }
+  claim never panics
   claim every question: Question {
     recorded(self, question)
       == recorded(old self, question) + if decides(subset, leader, question) { rankings } else { 0 }
+  }
+
+  prove @places[leader][@size - size_of(subset)]
+    == recorded(self, :has_place(leader, size_of(subset)))
+  prove every lower in 0..max_finalists {
+    @above[leader][lower] == recorded(self, :puts_above(leader, lower))
   }
 
   @places[leader][@size - size_of(subset)] += rankings
@@ -130,6 +145,7 @@ fn best_by_subset(judging: Judging) -> List<Best> {
 // rankings matter. `smaller` has the answer for each subset before this one.
 fn best_of(judging: Judging, smaller: [Best], subset: Subset) -> Best {
   proved require smaller.size == subset and are_best(judging.verdicts, smaller)
+  claim never panics
   claim is_best_of(judging.verdicts, all_rankings(subset), result) and result.rankings > 0
 
   proof subsets.only_zero_is_empty(subset)
@@ -143,6 +159,8 @@ fn best_of(judging: Judging, smaller: [Best], subset: Subset) -> Best {
     if not has(subset, leader) { continue }
     rest = without(subset, leader)
     proof best_with_leader(judging.verdicts, subset, leader, smaller[rest])
+    proof best_fits(judging.verdicts, smaller, rest)
+    proof rankings_fit(subset, leader)
     contradicted = judging.losses(leader, rest) + smaller[rest].contradicted
     if best.rankings == 0 or contradicted < best.contradicted {
       best = Best { contradicted, rankings: smaller[rest].rankings }
@@ -156,9 +174,12 @@ fn best_of(judging: Judging, smaller: [Best], subset: Subset) -> Best {
 
 // Returns true if some best ranking of `subset` starts with `leader`.
 fn can_lead(judging: Judging, best: [Best], subset: Subset, leader: Project) -> Bool {
+  proved require subset < best.size and are_best(judging.verdicts, best)
+  claim never panics
   claim result == leads(judging.verdicts, best, subset, leader)
 
   rest = without(subset, leader)
+  proof best_fits(judging.verdicts, best, rest)
   has(subset, leader)
     and judging.losses(leader, rest) + best[rest].contradicted == best[subset].contradicted
 }
@@ -168,18 +189,31 @@ fn can_lead(judging: Judging, best: [Best], subset: Subset, leader: Project) -> 
 fn openings_by_subset(judging: Judging, best: [Best]) -> List<Int> {
   proved require best.size == everyone(judging.size) + 1 and are_best(judging.verdicts, best)
   claim result.size == best.size and is_balanced(judging.verdicts, best, result, 0, max_finalists)
+  claim has_no_negatives(result)
+  claim never panics
 
   var openings = List.filled(best.size, 0)
   openings[everyone(judging.size)] = 1
   proof starts_balanced(judging.verdicts, best, openings)
   for subset in reverse 0..best.size {
     invariant is_balanced(judging.verdicts, best, openings, subset, max_finalists)
+    invariant every count in openings { 0 <= count <= 1 + (best.size - subset) * most_rankings }
 
+    proof openings_fit(judging.verdicts, best, openings, subset)
+    spec before = openings
     proof enter_subset(judging.verdicts, best, openings, subset)
     for leader in 0..max_finalists {
       // The leaders before this one have passed on their part of the subset's share.
       invariant is_balanced(judging.verdicts, best, openings, subset, leader)
 
+      // Each of them passes to a different subset, so none gains more than one share.
+      invariant every rest in 0..best.size {
+        before[rest]
+          <= openings[rest]
+          <= before[rest] + if subset - (1 << leader) < rest < subset { most_rankings } else { 0 }
+      }
+
+      proof subsets.removing_subtracts(subset, leader)
       proof pass_on(judging.verdicts, best, openings, subset, leader)
       if can_lead(judging, best, subset, leader) {
         openings[without(subset, leader)] += openings[subset]

@@ -35,6 +35,15 @@ pub proof fn only_zero_is_empty(subset: Subset) {
   claim (subset == 0) == (size_of(subset) == 0)
 }
 
+pub proof fn fits_within(subset: Subset, size: FinalistCount) {
+  require subset <= everyone(size)
+  claim size_of(subset) <= size
+}
+
+pub proof fn removing_subtracts(subset: Subset, project: Project) {
+  claim if has(subset, project) { without(subset, project) == subset - (1 << project) }
+}
+
 expect everyone(0) == 0 and everyone(16) == 0xffff
 expect has(0b101, 2) and not has(0b101, 1)
 expect without(0b101, 2) == 0b001 and without(0b101, 1) == 0b101
