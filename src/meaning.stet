@@ -1,6 +1,6 @@
 // What the spec's words mean, for the claims to use. Nothing here runs, so it can speak of the list
 // of all rankings, however long that is. A ranking lists projects from the top down.
-part proofs/meaning
+part proofs/meaning, proofs/renumbering
 
 import ./judging { Verdict }
 import ./subsets { FinalistCount, Project, Subset, everyone, has, max_finalists, size_of, without }
@@ -62,4 +62,28 @@ pub spec fn is_unbeaten(verdicts: [Verdict], size: FinalistCount, ranking: [Int]
   every other in all_rankings(everyone(size)) {
     contradictions(verdicts, ranking) <= contradictions(verdicts, other)
   }
+}
+
+// `numbers` gives each of the first `size` projects a different number, which is also below `size`.
+pub spec fn is_renumbering(numbers: [Project], size: Int) -> Bool {
+  numbers.size == size
+    and numbers.all_distinct(number => number)
+    and every number in numbers { number < size }
+}
+
+pub spec fn new_number(numbers: [Project], project: Int) -> Int {
+  if 0 <= project < numbers.size { numbers[project] } else { project }
+}
+
+pub spec fn renumbered(numbers: [Project], ranking: [Int]) -> List<Int> {
+  ranking.map(project => new_number(numbers, project))
+}
+
+pub spec fn renumbered_verdicts(numbers: [Project], verdicts: [Verdict]) -> List<Verdict> {
+  verdicts.map(verdict => {
+    Verdict {
+      winner: new_number(numbers, verdict.winner),
+      loser: new_number(numbers, verdict.loser),
+    }
+  })
 }
