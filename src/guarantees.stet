@@ -32,6 +32,20 @@ pub proof fn settled_means_unanimous(judging: Judging, place: Int, project: Proj
   prove if decide(summary, place) is :settled(holder) { best[0].get(place) == holder }
 }
 
+// The table of places agrees with the prizes.
+pub proof fn settled_means_all_counted(judging: Judging, place: Int, project: Project) {
+  require 0 <= place < judging.size, project < judging.size
+
+  spec summary = summarize(judging)
+  claim (decide(summary, place) == :settled(project))
+    == (summary.places[project][place] == summary.rankings)
+
+  spec best = best_rankings(judging.verdicts, judging.size)
+  settled_means_unanimous(judging, place, project)
+  meaning.best_have_fewest(judging.verdicts, judging.size, summary.contradicted)
+  prove summary.places[project][place] == best.count(ranking => ranking.get(place) == project)
+}
+
 // The harm to rule out: a project takes a prize that another has as good a case for. Any ranking at
 // all that gives a settled prize to someone else contradicts more verdicts than it has to.
 pub proof fn no_rival_has_as_good_a_case(judging: Judging, place: Int, ranking: [Int]) {
