@@ -88,6 +88,45 @@ pub proof fn named_pairs_are_the_most_even(judging: Judging, pair: Pair) {
   }
 }
 
+// When no pair is named, the report says that there's only one best ranking.
+pub proof fn no_pair_means_one_ranking(judging: Judging) {
+  spec best = best_rankings(judging.verdicts, judging.size)
+  claim most_even_pairs(summarize(judging)).is_empty() == (best.size == 1)
+
+  spec summary = summarize(judging)
+  meaning.best_have_fewest(judging.verdicts, judging.size, summary.contradicted)
+  meaning.all_are_rankings(everyone(judging.size), max_finalists)
+  if best.size == 1 {
+    prove every pair: Pair {
+      if is_pair(pair, judging.size) { prizes.minority(summary, pair) <= 0 }
+    } by {
+      meaning.orders_add_up(best, everyone(judging.size), pair.first, pair.second)
+    }
+  } else {
+    meaning.best_rankings_differ(judging.verdicts, judging.size)
+    (a, b) = meaning.disputed_pair(everyone(judging.size), best[0], best[1])
+    prove summary.above[a][b] > 0 and summary.above[b][a] > 0
+    pair = Pair { first: min(a, b), second: max(a, b) }
+    prove is_pair(pair, judging.size) and prizes.minority(summary, pair) > 0
+  }
+}
+
+// The harm to rule out: a prize is left open, and the judges are given nothing to compare.
+pub proof fn an_open_prize_names_a_pair(judging: Judging, place: Int) {
+  require 0 <= place < judging.size
+  claim if decide(summarize(judging), place) == :open {
+    not most_even_pairs(summarize(judging)).is_empty()
+  }
+
+  spec best = best_rankings(judging.verdicts, judging.size)
+  no_pair_means_one_ranking(judging)
+  if best.size == 1 {
+    meaning.all_are_rankings(everyone(judging.size), max_finalists)
+    meaning.ranking_size(everyone(judging.size), best[0])
+    settled_means_unanimous(judging, place, best[0][place])
+  }
+}
+
 pub proof fn entry_order_is_ignored(verdicts: [Verdict], shuffled: [Verdict], size: FinalistCount) {
   require is_permutation(verdicts, shuffled)
   claim best_rankings(verdicts, size) == best_rankings(shuffled, size)

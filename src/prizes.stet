@@ -42,6 +42,11 @@ pub fn most_even_pairs(summary: Summary) -> List<Pair> {
       })
   }
 
+  claim result.all_distinct(pair => pair)
+  claim result.is_empty() == every pair: Pair {
+    if is_pair(pair, summary.size) { minority(summary, pair) <= 0 }
+  }
+
   divided = all_pairs(summary.size).filter(pair => minority(summary, pair) > 0)
   most_even = divided.max_by(pair => minority(summary, pair)) else return []
   divided.filter(pair => minority(summary, pair) == minority(summary, most_even))
@@ -51,10 +56,12 @@ pub spec fn is_pair(pair: Pair, size: Int) -> Bool { pair.first < pair.second < 
 
 fn all_pairs(size: FinalistCount) -> List<Pair> {
   claim every pair: Pair { result.has(pair) == is_pair(pair, size) }
+  claim result.all_distinct(pair => pair)
 
   var pairs = List<Pair>()
   for first in 0..size {
     for second in first + 1..size {
+      invariant pairs.all_distinct(pair => pair)
       invariant every pair: Pair {
         pairs.has(pair)
           == (is_pair(pair, size)

@@ -122,3 +122,44 @@ pub proof fn orders_add_up(rankings: [List<Int>], subset: Subset, a: Project, b:
     has_one_order(ranking, a, b)
   }
 }
+
+proof fn repeat_is_counted(rankings: [List<Int>], earlier: Int, later: Int) {
+  require 0 <= earlier < later < rankings.size, rankings[earlier] == rankings[later]
+  claim rankings.count(listed => listed == rankings[later]) >= 2
+
+  count_join(rankings[..later], rankings[later..], listed => listed == rankings[later])
+}
+
+proof fn listed_rankings_differ(subset: Subset) {
+  claim all_rankings(subset).all_distinct(ranking => ranking)
+
+  spec everything = all_rankings(subset)
+  prove every later in 0..everything.size {
+    every earlier in 0..later { everything[earlier] != everything[later] }
+  } by {
+    lists_each_ranking_once(subset, everything[later])
+    if everything[earlier] == everything[later] { repeat_is_counted(everything, earlier, later) }
+  }
+}
+
+pub proof fn best_rankings_differ(verdicts: [Verdict], size: FinalistCount) {
+  claim best_rankings(verdicts, size).all_distinct(ranking => ranking)
+
+  listed_rankings_differ(everyone(size))
+}
+
+// The first place where two rankings differ has a pair that they order in opposite ways.
+pub spec fn disputed_pair(subset: Subset, one: [Int], other: [Int]) -> (Int, Int) {
+  require is_ranking(one, subset), is_ranking(other, subset), one != other
+  decreases one.size
+  claim is_member(subset, result.0) and is_member(subset, result.1) and result.0 != result.1
+  claim is_above(one, result.0, result.1) and is_above(other, result.1, result.0)
+
+  proof ranking_size(subset, one)
+  proof ranking_size(subset, other)
+
+  if one[0] != other[0] { return (one[0], other[0]) }
+  proof ranking_splits(subset, one[0], one[1..])
+  proof ranking_splits(subset, other[0], other[1..])
+  disputed_pair(without(subset, one[0]), one[1..], other[1..])
+}

@@ -88,25 +88,6 @@ proof fn counted_once(rankings: [List<Int>], ranking: [Int]) {
   if rankings.size > 0 { counted_once(rankings[..rankings.size - 1], ranking) }
 }
 
-proof fn repeat_is_counted(rankings: [List<Int>], earlier: Int, later: Int) {
-  require 0 <= earlier < later < rankings.size, rankings[earlier] == rankings[later]
-  claim rankings.count(listed => listed == rankings[later]) >= 2
-
-  count_join(rankings[..later], rankings[later..], listed => listed == rankings[later])
-}
-
-proof fn listed_rankings_differ(subset: Subset) {
-  claim all_rankings(subset).all_distinct(ranking => ranking)
-
-  spec everything = all_rankings(subset)
-  prove every later in 0..everything.size {
-    every earlier in 0..later { everything[earlier] != everything[later] }
-  } by {
-    lists_each_ranking_once(subset, everything[later])
-    if everything[earlier] == everything[later] { repeat_is_counted(everything, earlier, later) }
-  }
-}
-
 // Renumbering every ranking gives every ranking again, since no two of them become the same.
 proof fn rankings_are_permuted(numbers: [Project], size: FinalistCount) {
   spec everything = all_rankings(everyone(size))
