@@ -1,11 +1,13 @@
 // Reads the verdicts and the list of finalists, and gives each finalist a number.
+part proofs/input
+
 import csv
 import unicode
 import ./judging { Judging, Verdict }
 import ./subsets { Project, max_finalists }
 
 // The finalists' names, by number, and the verdicts on them.
-pub data Contest { names: List<Text>, judging: Judging }
+pub data Contest { names: List<Text>, judging: Judging } where names.size == judging.size
 
 pub data BadLine { line: Int, problem: Problem }
 
@@ -57,6 +59,7 @@ fn parse_name(typed: Str) -> Name {
 // The finalists, numbered in the order that they were met. A closed roster is the organizers' own
 // list, which a verdict can't change.
 pub type Roster { finalists: List<Name>, is_closed: Bool }
+  claim @finalists.size <= max_finalists and @finalists.all_distinct(name => name.key)
 
 // Returns a roster that takes its finalists from the verdicts.
 pub fn Roster.open() -> Roster { Roster { finalists: [], is_closed: false } }
@@ -72,6 +75,19 @@ pub fn parse_roster(text: Str) -> Roster {
   roster
 }
 
+spec fn Roster.key_of(self, project: Int) -> Text? { @finalists.get(project)?.key }
+
+// True if `project` is the finalist whose name is in `cell`.
+spec fn Roster.is_named(self, project: Int, cell: Str) -> Bool {
+  parse_name(cell) returns name and @key_of(project) == name.key
+}
+
+// Nobody who was in `earlier` has left or has another number.
+spec fn Roster.extends(self, earlier: Roster) -> Bool {
+  earlier.finalists.size <= @finalists.size
+    and every project, name in earlier.finalists { @finalists[project].key == name.key }
+}
+
 fn Roster.find(self, name: Name) -> Project? {
   try @finalists.find_where(known => known.key == name.key)
 }
@@ -85,6 +101,9 @@ fn Roster.add(edit self, name: Name) -> Project {
 
 // Returns the number of a project that a verdict names.
 fn Roster.enter(edit self, name: Name) -> Project {
+  claim if succeeds { @key_of(result) == name.key }
+  claim @extends(old self)
+
   if @is_closed {
     return @find(name) else fail Problem.not_a_finalist(name.spelling)
   }
@@ -98,6 +117,13 @@ fn Roster.enter(edit self, name: Name) -> Project {
 }
 
 fn Roster.parse_verdict(edit self, winner_cell: Str, loser_cell: Str) -> Verdict {
+  claim if succeeds {
+    @is_named(result.winner, winner_cell) and @is_named(result.loser, loser_cell)
+  }
+
+  claim if succeeds { result.winner != result.loser }
+  claim @extends(old self)
+
   winner = parse_name(winner_cell)
   loser = parse_name(loser_cell)
   if winner.key == loser.key { fail Problem.beats_itself(winner.spelling) }
@@ -106,13 +132,35 @@ fn Roster.parse_verdict(edit self, winner_cell: Str, loser_cell: Str) -> Verdict
 
 // Renumbers the finalists by name, so that the entry order doesn't show in the report.
 fn Roster.contest(self, verdicts: [Verdict]) -> Contest {
+  proved require every verdict in verdicts {
+    verdict.winner < @finalists.size and verdict.loser < @finalists.size
+  }
+
+  claim never panics
+
+  // Each finalist is listed once, and each verdict is still between the same two names.
+  claim is_permutation(result.names, @finalists.map(name => name.spelling))
+  claim result.judging.verdicts.size == verdicts.size
+    and every at, verdict in result.judging.verdicts {
+      result.names.get(verdict.winner) == @finalists[verdicts[at].winner].spelling
+        and result.names.get(verdict.loser) == @finalists[verdicts[at].loser].spelling
+    }
+
+  sorted = @finalists.sorted_by(name => name.key[..])
   numbers = @finalists.map(name => @finalists.count(other => other.key < name.key))
+  prove is_ascending(sorted)
+  prove every project, number in numbers {
+    0 <= number < sorted.size and sorted[number] == @finalists[project]
+  } by {
+    number_is_position(@finalists, sorted, @finalists[project])
+  }
+
   renumbered = verdicts.map(verdict => {
     Verdict { winner: numbers[verdict.winner], loser: numbers[verdict.loser] }
   })
 
   Contest {
-    names: @finalists.sorted_by(name => name.key[..]).map(name => name.spelling),
+    names: sorted.map(name => name.spelling),
     judging: Judging(@finalists.size, renumbered),
   }
 }
@@ -144,7 +192,7 @@ fn has_both_headings(row: [Text]) -> Bool {
 fn is_empty_row(row: [Text]) -> Bool { row.all(cell => cell.is_blank()) }
 
 // The columns of the first header, which every sheet has to share.
-type Columns { winner: Size, loser: Size, count: Size }
+type Columns { winner: Size, loser: Size, count: Size } where winner < count and loser < count
 
 fn parse_header(row: [Text]) -> Columns {
   keys = row.map(cell => heading_key(cell))
@@ -179,6 +227,18 @@ fn Columns.agree_with(self, header: [Text]) -> Bool {
 
 // Returns none for a header or an empty row.
 fn Roster.parse_row(edit self, row: [Text], columns: Columns) -> Verdict? {
+  claim if succeeds {
+    (result is none) == (has_both_headings(row) or is_empty_row(row))
+  }
+
+  claim if succeeds and result is some(verdict) {
+    row.size == columns.count
+      and @is_named(verdict.winner, row[columns.winner])
+      and @is_named(verdict.loser, row[columns.loser])
+  }
+
+  claim @extends(old self)
+
   if has_both_headings(row) {
     if not columns.agree_with(row) { fail Problem.different_header }
     return none
@@ -221,12 +281,22 @@ pub fn parse_contest(text: Str, take roster: Roster = Roster.open()) -> Contest 
 }
 
 fn parse_verdicts(text: Str, edit roster: Roster) -> List<Verdict> {
+  claim if succeeds {
+    every verdict in result {
+      verdict.winner < roster.finalists.size and verdict.loser < roster.finalists.size
+    }
+  }
+
   columns = read_columns(text)
 
   // A named reader would refuse a header of another width before it could be recognized. This one
   // begins at the top, and skips the first header like any other.
   var reader = csv.reader(text, ','), verdicts = List<Verdict>()
   while reader.next() {
+    invariant every verdict in verdicts {
+      verdict.winner < roster.finalists.size and verdict.loser < roster.finalists.size
+    }
+
     parsed = roster.parse_row(reader.row, columns) catch problem {
       fail BadLine { line: reader.line, problem }
     }
