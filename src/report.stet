@@ -29,7 +29,7 @@ fn overview(contest: Contest, summary: Summary) -> Text {
 }
 
 // Names a place, where 0 is the top. There are too few places to reach "21st".
-fn ordinal(place: Int) -> Text {
+fn ordinal(place: Size) -> Text {
   match place {
     0 => "1st"
     1 => "2nd"
@@ -41,6 +41,8 @@ fn ordinal(place: Int) -> Text {
 // The rows stay in the order of the names. Sorting them by their counts would suggest a ranking
 // that the verdicts may not support.
 fn place_table(names: [Text], summary: Summary) -> Text {
+  require names.size == summary.size
+
   var rows: List<List<Text>> = [["Project"] + List.filled_by(summary.size, ordinal)]
   for project, name in names {
     counts = summary.places[project][..summary.size]
@@ -52,6 +54,8 @@ fn place_table(names: [Text], summary: Summary) -> Text {
 }
 
 fn prize_list(names: [Text], summary: Summary, prize_count: Int) -> Text {
+  require prize_count <= names.size == summary.size
+
   var rows = List<List<Text>>()
   for place in 0..prize_count {
     rows.push(match prizes.decide(summary, place) {
@@ -64,6 +68,8 @@ fn prize_list(names: [Text], summary: Summary, prize_count: Int) -> Text {
 }
 
 fn contenders(names: [Text], summary: Summary, place: Int) -> Text {
+  require 0 <= place < names.size == summary.size
+
   var entries = List<Text>()
   for project, name in names {
     count = summary.places[project][place]
@@ -74,6 +80,8 @@ fn contenders(names: [Text], summary: Summary, place: Int) -> Text {
 }
 
 fn pair_list(names: [Text], summary: Summary) -> Text {
+  require names.size == summary.size
+
   pairs = prizes.most_even_pairs(summary)
   var text = match pairs.size {
     0 => "No pair is divided, since there's only one best ranking.\n"
