@@ -16,9 +16,7 @@ pub proof fn settled_means_unanimous(judging: Judging, place: Int, project: Proj
   meaning.best_have_fewest(judging.verdicts, judging.size, summarize(judging).contradicted)
   meaning.all_are_rankings(everyone(judging.size), max_finalists)
   spec summary = summarize(judging)
-  prove best.size == summary.rankings > 0
   prove is_ranking(best[0], everyone(judging.size))
-  prove if best[0].get(place) == project { project < judging.size }
   prove every holder in 0..judging.size {
     (summary.places[holder][place] == best.size)
       == every ranking in best { ranking.get(place) == holder }
@@ -26,10 +24,7 @@ pub proof fn settled_means_unanimous(judging: Judging, place: Int, project: Proj
 
   if every ranking in best { ranking.get(place) == project } {
     prove summary.places[project][place] == summary.rankings
-    prove decide(summary, place) != :open
   }
-
-  prove if decide(summary, place) is :settled(holder) { best[0].get(place) == holder }
 }
 
 // The table of places agrees with the prizes.
@@ -40,10 +35,8 @@ pub proof fn settled_means_all_counted(judging: Judging, place: Int, project: Pr
   claim (decide(summary, place) == :settled(project))
     == (summary.places[project][place] == summary.rankings)
 
-  spec best = best_rankings(judging.verdicts, judging.size)
   settled_means_unanimous(judging, place, project)
   meaning.best_have_fewest(judging.verdicts, judging.size, summary.contradicted)
-  prove summary.places[project][place] == best.count(ranking => ranking.get(place) == project)
 }
 
 // The harm to rule out: a project takes a prize that another has as good a case for. Any ranking at
@@ -56,7 +49,6 @@ pub proof fn no_rival_has_as_good_a_case(judging: Judging, place: Int, ranking: 
   }
 
   meaning.lists_each_ranking_once(everyone(judging.size), ranking)
-  meaning.best_have_fewest(judging.verdicts, judging.size, summarize(judging).contradicted)
   if decide(summarize(judging), place) is :settled(project) {
     settled_means_unanimous(judging, place, project)
   }
@@ -121,7 +113,6 @@ pub proof fn an_open_prize_names_a_pair(judging: Judging, place: Int) {
   spec best = best_rankings(judging.verdicts, judging.size)
   no_pair_means_one_ranking(judging)
   if best.size == 1 {
-    meaning.all_are_rankings(everyone(judging.size), max_finalists)
     meaning.ranking_size(everyone(judging.size), best[0])
     settled_means_unanimous(judging, place, best[0][place])
   }

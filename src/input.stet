@@ -148,6 +148,8 @@ fn Roster.contest(self, verdicts: [Verdict]) -> Contest {
 
   sorted = @finalists.sorted_by(name => name.key[..])
   numbers = @finalists.map(name => @finalists.count(other => other.key < name.key))
+
+  // No two keys are equal, so the count of smaller ones is a name's position after sorting.
   prove is_ascending(sorted)
   prove every project, number in numbers {
     0 <= number < sorted.size and sorted[number] == @finalists[project]
@@ -293,10 +295,6 @@ fn parse_verdicts(text: Str, edit roster: Roster) -> List<Verdict> {
   // begins at the top, and skips the first header like any other.
   var reader = csv.reader(text, ','), verdicts = List<Verdict>()
   while reader.next() {
-    invariant every verdict in verdicts {
-      verdict.winner < roster.finalists.size and verdict.loser < roster.finalists.size
-    }
-
     parsed = roster.parse_row(reader.row, columns) catch problem {
       fail BadLine { line: reader.line, problem }
     }

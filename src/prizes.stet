@@ -61,7 +61,6 @@ fn all_pairs(size: FinalistCount) -> List<Pair> {
   var pairs = List<Pair>()
   for first in 0..size {
     for second in first + 1..size {
-      invariant pairs.all_distinct(pair => pair)
       invariant every pair: Pair {
         pairs.has(pair)
           == (is_pair(pair, size)

@@ -196,6 +196,7 @@ fn openings_by_subset(judging: Judging, best: [Best]) -> List<Int> {
   openings[everyone(judging.size)] = 1
   proof starts_balanced(judging.verdicts, best, openings)
   for subset in reverse 0..best.size {
+    // The larger subsets have passed on their whole shares.
     invariant is_balanced(judging.verdicts, best, openings, subset, max_finalists)
     invariant every count in openings { 0 <= count <= 1 + (best.size - subset) * most_rankings }
 

@@ -2,7 +2,7 @@
 // gets, so these claims compare the results for any two numberings, and any two orders of entry.
 import ./guarantees
 import ./judging { Judging }
-import ./meaning { all_rankings, contradictions, is_renumbering, renumbered_verdicts }
+import ./meaning { best_rankings, is_above, is_renumbering, renumbered, renumbered_verdicts }
 import ./prizes { Pair, decide, is_pair, minority, most_even_pairs }
 import ./rankings { summarize }
 import ./subsets { FinalistCount, Project, everyone }
@@ -14,48 +14,65 @@ spec fn is_same_judging(before: Judging, after: Judging, numbers: [Project]) -> 
     and is_permutation(after.verdicts, renumbered_verdicts(numbers, before.verdicts))
 }
 
-pub proof fn counts_follow_their_projects(before: Judging, after: Judging, numbers: [Project]) {
+pub proof fn the_same_rankings_are_best(before: Judging, after: Judging, numbers: [Project]) {
   require is_same_judging(before, after, numbers)
 
   spec was = summarize(before)
   spec now = summarize(after)
   claim now.contradicted == was.contradicted and now.rankings == was.rankings
+  claim is_permutation(
+    best_rankings(before.verdicts, before.size).map(ranking => renumbered(numbers, ranking)),
+    best_rankings(after.verdicts, after.size),
+  )
+
+  meaning.costs_are_kept(numbers, before.size, before.verdicts, after.verdicts, was.contradicted)
+  meaning.costs_are_kept(numbers, before.size, before.verdicts, after.verdicts, now.contradicted)
+  prove now.contradicted == was.contradicted
+  meaning.best_have_fewest(before.verdicts, before.size, was.contradicted)
+  meaning.best_have_fewest(after.verdicts, after.size, now.contradicted)
+}
+
+proof fn counts_are_of_the_best(judging: Judging, project: Project, other: Int) {
+  require project < judging.size, 0 <= other < judging.size
+
+  spec summary = summarize(judging)
+  spec best = best_rankings(judging.verdicts, judging.size)
+  claim summary.places[project][other] == best.count(ranking => ranking.get(other) == project)
+  claim summary.above[project][other] == best.count(ranking => is_above(ranking, project, other))
+
+  meaning.best_have_fewest(judging.verdicts, judging.size, summary.contradicted)
+}
+
+pub proof fn counts_follow_their_projects(before: Judging, after: Judging, numbers: [Project]) {
+  require is_same_judging(before, after, numbers)
+
+  spec was = summarize(before)
+  spec now = summarize(after)
+  spec old_best = best_rankings(before.verdicts, before.size)
+  spec new_best = best_rankings(after.verdicts, after.size)
+
+  claim now.contradicted == was.contradicted and now.rankings == was.rankings
   claim every project in 0..before.size {
     every place in 0..before.size {
       now.places[numbers[project]][place] == was.places[project][place]
     }
+  } by {
+    counts_are_of_the_best(before, project, place)
+    counts_are_of_the_best(after, numbers[project], place)
+    meaning.places_are_kept(numbers, before.size, old_best, new_best, project, place)
   }
 
   claim every higher in 0..before.size {
     every lower in 0..before.size {
       now.above[numbers[higher]][numbers[lower]] == was.above[higher][lower]
     }
-  }
-
-  spec everything = all_rankings(everyone(before.size))
-  meaning.costs_are_kept(numbers, before.size, before.verdicts, after.verdicts, was.contradicted)
-  meaning.costs_are_kept(numbers, before.size, before.verdicts, after.verdicts, now.contradicted)
-  prove now.contradicted == was.contradicted
-
-  spec old_best =
-    everything.filter(ranking => contradictions(before.verdicts, ranking) == was.contradicted)
-  spec new_best =
-    everything.filter(ranking => contradictions(after.verdicts, ranking) == now.contradicted)
-  prove every project in 0..before.size {
-    every place in 0..before.size {
-      now.places[numbers[project]][place] == was.places[project][place]
-    }
   } by {
-    meaning.places_are_kept(numbers, before.size, old_best, new_best, project, place)
-  }
-
-  prove every higher in 0..before.size {
-    every lower in 0..before.size {
-      now.above[numbers[higher]][numbers[lower]] == was.above[higher][lower]
-    }
-  } by {
+    counts_are_of_the_best(before, higher, lower)
+    counts_are_of_the_best(after, numbers[higher], numbers[lower])
     meaning.orders_are_kept(numbers, before.size, old_best, new_best, higher, lower)
   }
+
+  the_same_rankings_are_best(before, after, numbers)
 }
 
 // A prize is settled for a project under one numbering just when it is under the other.
@@ -75,12 +92,7 @@ pub proof fn prizes_follow_their_projects(
   guarantees.settled_means_all_counted(before, place, project)
   guarantees.settled_means_all_counted(after, place, numbers[project])
   pigeonhole_in_range(numbers, number => number, 0, before.size)
-  if decide(summarize(after), place) is :settled(holder) {
-    prove numbers.has(holder)
-    if numbers.find(holder) is some(original) {
-      prove summarize(before).places[original][place] == summarize(before).rankings
-    }
-  }
+  if decide(summarize(after), place) is :settled(holder) { prove numbers.has(holder) }
 }
 
 spec fn pair_of(a: Project, b: Project) -> Pair { Pair { first: min(a, b), second: max(a, b) } }
@@ -101,8 +113,6 @@ pub proof fn pairs_follow_their_projects(
   counts_follow_their_projects(before, after, numbers)
   pigeonhole_in_range(numbers, number => number, 0, before.size)
   spec level = minority(was, pair)
-  prove minority(now, pair_of(numbers[pair.first], numbers[pair.second])) == level
-  prove is_pair(pair_of(numbers[pair.first], numbers[pair.second]), after.size)
   if most_even_pairs(was).has(pair) {
     prove every other: Pair {
       if is_pair(other, after.size) { minority(now, other) <= level }
@@ -119,8 +129,6 @@ pub proof fn pairs_follow_their_projects(
       if is_pair(other, before.size) { minority(was, other) <= level }
     } by {
       prove is_pair(pair_of(numbers[other.first], numbers[other.second]), after.size)
-      prove minority(now, pair_of(numbers[other.first], numbers[other.second]))
-        == minority(was, other)
     }
   }
 }

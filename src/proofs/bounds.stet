@@ -11,10 +11,7 @@ spec fn factorial(n: Int) -> Int {
 
 proof fn factorial_fits(n: Int) {
   require 0 <= n <= max_finalists
-  claim factorial(n) <= most_rankings by {
-    cases n
-    unfold factorial(n) 17
-  }
+  claim factorial(n) <= most_rankings
 }
 
 // Counts the members that are numbered below `limit`.
@@ -24,9 +21,7 @@ spec fn members_below(subset: Subset, limit: Int) -> Int {
 }
 
 proof fn size_counts_members(subset: Subset) {
-  claim members_below(subset, max_finalists) == size_of(subset) by {
-    unfold members_below(subset, max_finalists) 17
-  }
+  claim members_below(subset, max_finalists) == size_of(subset)
 }
 
 proof fn rankings_by_leader(subset: Subset, limit: Int) {
@@ -54,7 +49,6 @@ proof fn rankings_fit(subset: Subset, limit: Int) {
   if limit < max_finalists {
     rankings_fit(subset, limit + 1)
   } else {
-    subsets.only_zero_is_empty(subset)
     rankings_by_leader(subset, limit)
     size_counts_members(subset)
     factorial_fits(size_of(subset))
@@ -114,7 +108,6 @@ proof fn total_grows(
     decided_grows(verdicts, best, last, 0, max_finalists, question)
   }
 
-  prove worth(verdicts, best, last, done, question) >= 0
   if last > 0 {
     total_grows(verdicts, best, openings[..last], done, min(subset, last - 1), question)
   }
@@ -146,9 +139,7 @@ proof fn openings_fit(verdicts: [Verdict], best: [Best], openings: [Int], subset
         is some(ranking) {
     meaning.all_are_rankings(subset, max_finalists)
     meaning.ranking_size(subset, ranking)
-    subsets.only_zero_is_empty(subset)
     question = Question.has_place(ranking[0], size_of(subset))
-    prove does(ranking, question)
     prove answer(verdicts, best, subset, question) >= 1
     total_grows(verdicts, best, openings, subset + 1, subset, question)
     balance_fits(verdicts, best, openings, subset + 1, question)
@@ -197,5 +188,4 @@ proof fn share_fits(
   prove 0
     <= best[without(subset, leader)].rankings
     <= decided(verdicts, best, subset, leader + 1, question)
-  prove openings[subset] * decided(verdicts, best, subset, leader + 1, question) <= most_rankings
 }

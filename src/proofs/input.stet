@@ -10,9 +10,6 @@ spec fn is_ascending(names: [Name]) -> Bool {
 proof fn position_counts_earlier(sorted: [Name], at: Int) {
   require is_ascending(sorted), 0 <= at < sorted.size
   claim sorted.count(other => other.key < sorted[at].key) == at
-
-  prove sorted[..at].count(other => other.key < sorted[at].key) == at
-  prove sorted[at..].count(other => other.key < sorted[at].key) == 0
 }
 
 proof fn number_is_position(finalists: [Name], sorted: [Name], name: Name) {
@@ -21,6 +18,5 @@ proof fn number_is_position(finalists: [Name], sorted: [Name], name: Name) {
   spec number = finalists.count(other => other.key < name.key)
   claim number < sorted.size and sorted[number] == name
 
-  prove sorted.has(name)
   if sorted.find(name) is some(at) { position_counts_earlier(sorted, at) }
 }

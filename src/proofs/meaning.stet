@@ -123,13 +123,6 @@ pub proof fn orders_add_up(rankings: [List<Int>], subset: Subset, a: Project, b:
   }
 }
 
-proof fn repeat_is_counted(rankings: [List<Int>], earlier: Int, later: Int) {
-  require 0 <= earlier < later < rankings.size, rankings[earlier] == rankings[later]
-  claim rankings.count(listed => listed == rankings[later]) >= 2
-
-  count_join(rankings[..later], rankings[later..], listed => listed == rankings[later])
-}
-
 proof fn listed_rankings_differ(subset: Subset) {
   claim all_rankings(subset).all_distinct(ranking => ranking)
 
@@ -138,7 +131,6 @@ proof fn listed_rankings_differ(subset: Subset) {
     every earlier in 0..later { everything[earlier] != everything[later] }
   } by {
     lists_each_ranking_once(subset, everything[later])
-    if everything[earlier] == everything[later] { repeat_is_counted(everything, earlier, later) }
   }
 }
 

@@ -2,23 +2,6 @@
 // contradictions.
 part of meaning
 
-proof fn numbers_differ(numbers: [Project], size: FinalistCount, a: Int, b: Int) {
-  require is_renumbering(numbers, size)
-  claim (new_number(numbers, a) == new_number(numbers, b)) == (a == b)
-  claim (0 <= new_number(numbers, a) < size) == (0 <= a < size)
-}
-
-proof fn renumbered_has(numbers: [Project], size: FinalistCount, ranking: [Int], project: Int) {
-  require is_renumbering(numbers, size)
-  decreases ranking.size
-  claim renumbered(numbers, ranking).has(new_number(numbers, project)) == ranking.has(project)
-
-  if ranking.size > 0 {
-    numbers_differ(numbers, size, ranking[0], project)
-    renumbered_has(numbers, size, ranking[1..], project)
-  }
-}
-
 proof fn order_is_kept(
   numbers: [Project],
   size: FinalistCount,
@@ -34,12 +17,7 @@ proof fn order_is_kept(
     new_number(numbers, lower),
   ) == is_above(ranking, higher, lower)
 
-  if ranking.size > 0 {
-    prove renumbered(numbers, ranking)[1..] == renumbered(numbers, ranking[1..])
-    numbers_differ(numbers, size, ranking[0], higher)
-    renumbered_has(numbers, size, ranking[1..], lower)
-    order_is_kept(numbers, size, ranking[1..], higher, lower)
-  }
+  if ranking.size > 0 { order_is_kept(numbers, size, ranking[1..], higher, lower) }
 }
 
 proof fn contradictions_are_kept(
@@ -65,19 +43,7 @@ proof fn stays_a_ranking(numbers: [Project], size: FinalistCount, ranking: [Int]
 
   spec after = renumbered(numbers, ranking)
   ranking_size(everyone(size), ranking)
-  prove after.all_distinct(project => project)
-  prove every project in after { 0 <= project < size }
   pigeonhole_in_range(after, project => project, 0, size)
-}
-
-proof fn rankings_differ(numbers: [Project], size: FinalistCount, a: [Int], b: [Int]) {
-  require is_renumbering(numbers, size), renumbered(numbers, a) == renumbered(numbers, b)
-  claim a == b
-
-  prove every at in 0..a.size { a[at] == b[at] } by {
-    prove renumbered(numbers, a)[at] == renumbered(numbers, b)[at]
-    numbers_differ(numbers, size, a[at], b[at])
-  }
 }
 
 proof fn counted_once(rankings: [List<Int>], ranking: [Int]) {
@@ -97,14 +63,9 @@ proof fn rankings_are_permuted(numbers: [Project], size: FinalistCount) {
 
   claim is_permutation(after, everything)
 
-  all_are_rankings(everyone(size), max_finalists)
   listed_rankings_differ(everyone(size))
   prove every later in 0..after.size {
     every earlier in 0..later { after[earlier] != after[later] }
-  } by {
-    if after[earlier] == after[later] {
-      rankings_differ(numbers, size, everything[earlier], everything[later])
-    }
   }
 
   prove every at in 0..after.size { everything.has(after[at]) } by {
@@ -117,7 +78,6 @@ proof fn rankings_are_permuted(numbers: [Project], size: FinalistCount) {
     after.count_of(ranking) == everything.count_of(ranking)
   } by {
     counted_once(after, ranking)
-    counted_once(everything, ranking)
   }
 }
 
@@ -172,11 +132,6 @@ pub proof fn costs_are_kept(
 
   rankings_are_permuted(numbers, size)
   filter_after_map(numbers, everything, before, after, cost)
-  permutation_filter(
-    everything.map(ranking => renumbered(numbers, ranking)),
-    everything,
-    ranking => contradictions(after, ranking) == cost,
-  )
 }
 
 proof fn counts_agree(
@@ -210,13 +165,6 @@ pub proof fn places_are_kept(
   require is_permutation(before.map(ranking => renumbered(numbers, ranking)), after)
   claim after.count(ranking => ranking.get(place) == new_number(numbers, project))
     == before.count(ranking => ranking.get(place) == project)
-
-  prove every ranking in before {
-    (renumbered(numbers, ranking).get(place) == new_number(numbers, project))
-      == (ranking.get(place) == project)
-  } by {
-    if 0 <= place < ranking.size { numbers_differ(numbers, size, ranking[place], project) }
-  }
 
   counts_agree(
     numbers,
