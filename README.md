@@ -50,15 +50,23 @@ Judges' sheets can be joined end to end, in any order, with their headers left i
 - Lines in messages are counted from the top of the whole input.
 
 ## What's proved
-These hold for any verdicts on up to sixteen finalists, once they've been read and whenever the count finishes. src/meaning.stet defines the terms, and the claims are on `summarize` in src/rankings.stet, and in src/guarantees.stet.
+**The count.** These hold for any verdicts on up to sixteen finalists, once they've been read. src/meaning.stet defines the terms. The claims are in src/rankings.stet, src/prizes.stet, src/guarantees.stet and src/renumbering.stet.
+- The count and the decisions always finish, with no overflow and no bad index.
 - No ranking contradicts fewer verdicts than the number found, and each ranking that contradicts just that many is counted once.
 - The counts for each place and each pair are exact, and each project's counts sum to the number of best rankings.
 - A prize is settled exactly when every best ranking gives it to the same project. Any ranking that gives it to another contradicts more verdicts.
-- The pairs that are chosen are exactly those that the best rankings divide on most evenly.
-- Reordering the verdicts doesn't change which rankings are best.
+- The pairs that are chosen are exactly those that the best rankings divide on most evenly, each of them once. There are none just when there's only one best ranking, so an open prize always comes with a pair.
+- Entry order and names never break a tie. The count sees only a number for each project. If the projects are numbered another way and the verdicts come in another order, each project keeps its counts, its prizes and its pairs.
+
+**The reading,** in src/input.stet. These take the cells of a row, which columns to use and which names match as given.
+- A row that's accepted gives a verdict unless it's taken for a header or is empty. The winner is the project in the winner's column, and the loser is a different one, in the loser's.
+- Later rows don't change which projects a verdict is between, and nor does sorting the finalists by name.
+
+**Everywhere,** each index and each sum in the program's own code is proved to be in range.
 
 ## What's only tested
-- Reading the files, matching names to projects, the options, and putting the results into the report.
-- That joined sheets give the report of one sheet, that no header is counted as a verdict, and that no verdict is read backwards. src/sheets.tests draws the sheets.
-- That renaming the projects changes nothing else, and that reordering the rows leaves the report the same.
-- That the count finishes. Indexes and overflow are checked at run time where they aren't proved. test/run.sh runs the largest counts, where all 16! rankings are best.
+- **Putting the results into the report.** src/main.tests draws verdicts on up to six finalists, runs the command, and compares its whole output with a report that's written from a list of every ranking. src/report.tests compares some fields of eight to sixteen in the same way.
+- **The rest of the reading:** splitting the CSV, recognizing a header and finding its columns, collecting every row's verdict, matching names and choosing their spellings, and which rows are refused. src/sheets.tests draws sheets, and checks that joined sheets give the report of one sheet, that no header is counted, that no verdict is lost or read backwards, and that a bad row is refused with its line.
+- That the printed report is the same when the rows are reordered, and says the same when the projects are renamed.
+- The options, the messages and the exit codes.
+- That reading and printing finish. The libraries that they call keep their own checks at run time, and no proof covers running out of memory. test/run.sh runs the built program on 120,119 verdicts, and on the largest counts, where all 16! rankings are best.
