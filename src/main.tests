@@ -157,6 +157,19 @@ test "headers alone are no verdicts" with scenarios {
   })
 }
 
+test "ditto marks get a message and no report" with scenarios {
+  ditto = "a quote by itself runs this row into a later one: write out what it stands for"
+  rows = each(
+    "\",Beacon,Atlas\n\",Beacon,Cinder\n",
+    "Bo,\",Cinder\nBo,\",Drift\n",
+    "Bo,Cinder,\"\nBo,Drift,\"\n",
+  )
+  with_tool(() => {
+    expect run_command("", input: "judge,winner,loser\nAnn,Atlas,Beacon\n{rows}")
+      == refusal(1, "standard input: line 3: {ditto}")
+  })
+}
+
 // These are in the order of their names, which isn't the order of their bytes.
 table Entrant | usual: Str   | shouted: Str {
   atlas       | "atlas"      | "ATLAS"
