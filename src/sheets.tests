@@ -187,3 +187,46 @@ test "a missing line break between sheets never changes the verdicts" (
   found = verdicts_in(contest).map(((won, lost)) => (unmarked(won), unmarked(lost)))
   expect found == verdicts_of(earlier + later)
 }
+
+// Quotes pair up across cells and lines, so this tries every choice of cells in three rows.
+test "a sheet with ditto marks is refused, wherever they are" {
+  layout = each(
+    Layout { winner: 0, loser: 1 },
+    Layout { winner: 1, loser: 2 },
+    Layout { winner: 2, loser: 0 },
+  )
+  ending = each("\n", "\r\n", "\n\n")
+  for marks in 1..(1 << 9) {
+    var lines: List<Text> = [layout.row("winner", "loser", "judge")]
+    for row in 0..3 {
+      words: List<Text> = ["Won {row}", "Lost {row}", "Ann"]
+      cells =
+        List.filled_by(3, at => if (marks >> (3 * row + at)) & 1 == 1 { `"` } else { words[at] })
+      lines.push(layout.row(cells[0], cells[1], cells[2]))
+    }
+
+    expect parse_contest(lines.join(ending) + ending) fails BadLine { .. }
+  }
+}
+
+// Some of these look like rows.
+table NoteLine | text: Str {
+  blank        | ""
+  words        | "Ann and Bo"
+  listing      | "quick, clear,"
+  verdict      | "Ann,Closer,Atlas"
+  header       | "judge,loser,winner"
+  ditto        | `""`
+}
+
+// With no word at either end, a note can have the very same text as two rows with ditto marks.
+test "a quoted note that begins or ends with a word changes no verdict" (
+  lines: List<NoteLine>,
+  layout: Layout,
+) {
+  text = lines.map(line => line.text).join("\n")
+  note = each("Seen{text}", "{text}Seen")
+  header = layout.row("winner", "loser", "note")
+  row = layout.row("Atlas", "Closer", "\"{note}\"")
+  expect verdicts_in(parse_contest("{header}\n{row}\n")) == [("Atlas", "Closer")]
+}
