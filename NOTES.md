@@ -24,5 +24,6 @@
 - Empty lines are skipped, even above the first header. So are rows whose cells are all blank, if they have as many cells as that header.
 - Any row that has both headings is taken for a header, even if one of them is a judge's name or a note.
 - A later header with a heading past the first header's last column differs from the first, since it may be two headers that have run together.
+- Ditto marks (a `"` by itself in a cell) are an error in any column, since CSV would join their rows into one. So is a row of several lines that looks the same, because a quoted cell has a comma at one end, and a comma or a line break at the other.
 - These are errors: text that isn't UTF-8, malformed CSV, a blank name, a name with a control character, a project that beats itself, a seventeenth finalist, a finalist listed twice, and having no finalists at all.
 - A header with no verdicts is accepted if there's a list of finalists. Every ranking is then best.

@@ -15,6 +15,7 @@ pub type Problem =
   | bad_csv(csv.ErrorKind)
   | missing_header
   | different_header
+  | ditto_mark
   | blank_name
   | unprintable_name
   | beats_itself(Text)
@@ -28,6 +29,7 @@ pub fn Problem.message(self) -> Text {
     :missing_header => "expected a header with the columns winner and loser"
     :different_header =>
       "this header differs from the first: winner and loser have to be in the same columns"
+    :ditto_mark => "a quote by itself runs this row into a later one: write out what it stands for"
     :blank_name => "a project's name is blank"
     :unprintable_name => "a project's name has a control character"
     :beats_itself(name) => "\"{name}\" is both the winner and the loser"
@@ -227,6 +229,17 @@ fn Columns.agree_with(self, header: [Text]) -> Bool {
   is_heading(header[@winner], "winner") and is_heading(header[@loser], "loser")
 }
 
+// To CSV, two ditto marks (") are the quotes around one cell, which swallows all that's between
+// them. If the row is still of the right width, then it has swallowed a line break, and some cell
+// has a comma at one end, and a comma or a line break at the other.
+fn has_ditto_marks(row: [Text]) -> Bool {
+  row.any(cell => cell.has('\n')) and row.any(cell => {
+    text = cell.trim_chars(ascii_set(" \t\r"))
+    (text.starts_with(",") and (text.ends_with(",") or text.ends_with("\n")))
+      or (text.starts_with("\n") and text.ends_with(","))
+  })
+}
+
 // Returns none for a header or an empty row.
 fn Roster.parse_row(edit self, row: [Text], columns: Columns) -> Verdict? {
   claim if succeeds {
@@ -241,6 +254,7 @@ fn Roster.parse_row(edit self, row: [Text], columns: Columns) -> Verdict? {
 
   claim @extends(old self)
 
+  if has_ditto_marks(row) { fail Problem.ditto_mark }
   if has_both_headings(row) {
     if not columns.agree_with(row) { fail Problem.different_header }
     return none
