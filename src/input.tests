@@ -178,3 +178,11 @@ test "the header has to be the first row that isn't empty" {
     problem: :bad_csv(:duplicate_column),
   }
 }
+
+const england = "🏴\u{e0067}\u{e0062}\u{e0065}\u{e006e}\u{e0067}\u{e007f}"
+const scotland = "🏴\u{e0067}\u{e0062}\u{e0073}\u{e0063}\u{e0074}\u{e007f}"
+
+test "teams that differ only in their flags are different projects" {
+  expect verdicts_in("winner,loser\nTeam {england},A\nA,Team {scotland}\n")
+    == ["Team {england} > A", "A > Team {scotland}"]
+}
