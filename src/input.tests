@@ -186,3 +186,27 @@ test "teams that differ only in their flags are different projects" {
   expect verdicts_in("winner,loser\nTeam {england},A\nA,Team {scotland}\n")
     == ["Team {england} > A", "A > Team {scotland}"]
 }
+
+// No two of these look alike, alone or side by side.
+table Symbol    | text: Str {
+  letter        | "e"
+  accented      | "é"
+  digit         | "1"
+  keycap        | "1\u{fe0f}\u{20e3}"
+  thumb         | "👍"
+  toned_thumb   | "👍🏽"
+  black_flag    | "🏴"
+  pirate_flag   | "🏴\u{200d}☠\u{fe0f}"
+  french_flag   | "🇫🇷"
+  english_flag  | england
+  scottish_flag | scotland
+}
+
+test "names that look different are different projects" (
+  before: List<Symbol>,
+  after: List<Symbol>,
+) {
+  names = Symbol.all.map(middle => (before + [middle] + after).map(symbol => symbol.text).join(""))
+  rows = names.map(name => "{name},Atlas\n").join("")
+  expect verdicts_in("winner,loser\n{rows}") == names.map(name => "{name} > Atlas")
+}
