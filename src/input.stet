@@ -45,15 +45,22 @@ type Name { key: Text, spelling: Text }
 
 fn single_spaced(text: Str) -> Text { unicode.words(text).join(" ") }
 
-fn parse_name(typed: Str) -> Name {
-  spelling = single_spaced(typed)
-  var visible = ""
-  for char in spelling.chars {
-    if char.is_unsafe_to_print() { fail Problem.unprintable_name }
-    if not unicode.is_default_ignorable(char) { visible.push_char(char) }
+// Leaves out the invisible characters. Tags are among them, except after a black flag, where they
+// say which flag to show, such as Scotland's.
+fn visible_part(text: Str) -> Text {
+  var visible = "", is_in_flag = false
+  for char in text.chars {
+    is_in_flag = char == '🏴' or (is_in_flag and char is '\u{e0020}'..='\u{e007e}')
+    if is_in_flag or not unicode.is_default_ignorable(char) { visible.push_char(char) }
   }
 
-  key = unicode.name_key(single_spaced(visible))
+  visible
+}
+
+fn parse_name(typed: Str) -> Name {
+  spelling = single_spaced(typed)
+  if spelling.chars.any(char => char.is_unsafe_to_print()) { fail Problem.unprintable_name }
+  key = unicode.name_key(single_spaced(visible_part(spelling)))
   if key.is_empty() { fail Problem.blank_name }
   Name { key, spelling }
 }
@@ -170,14 +177,7 @@ fn Roster.contest(self, verdicts: [Verdict]) -> Contest {
 }
 
 // A later sheet's byte order mark is one of the invisible characters that this leaves out.
-fn heading_key(cell: Str) -> Text {
-  var visible = ""
-  for char in cell.chars {
-    if not unicode.is_default_ignorable(char) { visible.push_char(char) }
-  }
-
-  unicode.name_key(visible)
-}
+fn heading_key(cell: Str) -> Text { unicode.name_key(visible_part(cell)) }
 
 fn is_heading(cell: Str, heading: Str) -> Bool {
   // Every cell of the input comes here, so its ASCII letters rule most out before a key is made.
