@@ -210,3 +210,9 @@ test "names that look different are different projects" (
   rows = names.map(name => "{name},Atlas\n").join("")
   expect verdicts_in("winner,loser\n{rows}") == names.map(name => "{name} > Atlas")
 }
+
+test "a direction mark doesn't make a new project, and isn't shown" {
+  expect verdicts_in("winner,loser\n\u{200f}שלום,Atlas\u{200e}\nAtlas,שלום\n")
+    == ["שלום > Atlas", "Atlas > שלום"]
+  expect parse_contest("winner,loser\n", parse_roster("\u{61c} نور\n")).names == ["نور"]
+}
