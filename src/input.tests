@@ -216,3 +216,23 @@ test "a direction mark doesn't make a new project, and isn't shown" {
     == ["שלום > Atlas", "Atlas > שלום"]
   expect parse_contest("winner,loser\n", parse_roster("\u{61c} نور\n")).names == ["نور"]
 }
+
+// These reorder a whole stretch of text, so they could make one name read as another.
+fn is_direction_control(char: Char) -> Bool {
+  char is '\u{202a}'..='\u{202e}' | '\u{2066}'..='\u{2069}'
+}
+
+test "no invisible character makes a new project, and only a control is refused" {
+  for code in 0..0xe1000 {
+    char = Char.of(u32(code)) else continue
+    if not unicode.is_default_ignorable(char) { continue }
+    text = "winner,loser\nLe {char} Caf{char}é{char},A\n{char}le café,A\nle café,A\n"
+    if is_direction_control(char) {
+      expect error_in(text) == "2: a project's name has a control character"
+    } else {
+      names = parse_contest(text).names
+      expect names.size == 2
+      expect not names[1].chars.any(shown => shown.is_unsafe_to_print())
+    }
+  }
+}
