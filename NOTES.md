@@ -18,12 +18,12 @@
 - A repeated verdict counts each time, and opposite verdicts both count, so every ranking contradicts one of them.
 - Each prize is decided by itself, so 3rd can be settled while 1st is open.
 - With fewer than three finalists, each place has a prize by default. Asking for more prizes than places is an error.
-- Names that differ only in case, spacing, invisible characters or how an accent was typed are one project. The report uses the spelling in the list of finalists, or else the one that sorts first.
+- Names that differ only in case, spacing, invisible characters or how an accent was typed are one project. The report uses the spelling in the list of finalists, or else the one that sorts first, without its left-to-right and right-to-left marks.
 - Projects and pairs are listed in the order of their names, which says nothing about merit.
 - Headings may be in any case, and the first header may have them in any order. Invisible characters, and spaces around a heading, are ignored. The first header can't have winner or loser twice, but its other headings may repeat.
 - Empty lines are skipped, even above the first header. So are rows whose cells are all blank, if they have as many cells as that header.
 - Any row that has both headings is taken for a header, even if one of them is a judge's name or a note.
 - A later header with a heading past the first header's last column differs from the first, since it may be two headers that have run together.
 - Ditto marks (a `"` by itself in a cell) are an error in any column, since CSV would join their rows into one. So is a row of several lines that looks the same, because a quoted cell has a comma at one end, and a comma or a line break at the other.
-- These are errors: text that isn't UTF-8, malformed CSV, a blank name, a name with a control character, a project that beats itself, a seventeenth finalist, a finalist listed twice, and having no finalists at all.
+- These are errors: text that isn't UTF-8, malformed CSV, a blank name, a name with a control character (which includes one that overrides, embeds or isolates the direction of text), a project that beats itself, a seventeenth finalist, a finalist listed twice, and having no finalists at all.
 - A header with no verdicts is accepted if there's a list of finalists. Every ranking is then best.

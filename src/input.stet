@@ -57,8 +57,13 @@ fn visible_part(text: Str) -> Text {
   visible
 }
 
+// These invisible marks are common in Hebrew and Arabic text, but aren't safe to print.
+fn without_direction_marks(text: Str) -> Text {
+  text.replace("\u{200e}", "").replace("\u{200f}", "").replace("\u{61c}", "")
+}
+
 fn parse_name(typed: Str) -> Name {
-  spelling = single_spaced(typed)
+  spelling = single_spaced(without_direction_marks(typed))
   if spelling.chars.any(char => char.is_unsafe_to_print()) { fail Problem.unprintable_name }
   key = unicode.name_key(single_spaced(visible_part(spelling)))
   if key.is_empty() { fail Problem.blank_name }
