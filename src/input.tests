@@ -236,3 +236,9 @@ test "no invisible character makes a new project, and only a control is refused"
     }
   }
 }
+
+test "a spreadsheet's empty sheet can come first or later" {
+  (empty, sheet) = ("\u{feff}\r\n", "\u{feff}\"winner\",\"loser\"\r\nA,B\r\n")
+  expect verdicts_in(each(empty + sheet, sheet + empty, empty + empty + sheet)) == ["A > B"]
+  expect verdicts_in(sheet + empty + sheet) == ["A > B", "A > B"]
+}
