@@ -103,6 +103,26 @@ test "joined sheets have just the verdicts that the judges gave" (sheets: Sheets
   expect Set.of(contest.names) == Set.of(given.flat_map(((winner, loser)) => [winner, loser]))
 }
 
+// A file that has no header, because there's nothing in it to see.
+type EmptySheet { has_byte_order_mark: Bool, lines_have_crlf: List<Bool> }
+
+fn EmptySheet.csv(self) -> Text {
+  mark = if @has_byte_order_mark { "\u{feff}" } else { "" }
+  mark + @lines_have_crlf.map(has_crlf => if has_crlf { "\r\n" } else { "\n" }).join("")
+}
+
+test "empty sheets change no verdict, wherever they're joined" (
+  sheets: Sheets,
+  empties: List<EmptySheet>,
+  layout: Layout,
+) {
+  gap = empties.map(empty => empty.csv()).join("")
+  for at in 0..=sheets.size {
+    text = joined(sheets[..at], layout) + gap + joined(sheets[at..], layout)
+    expect verdicts_in(parse_contest(text)) == verdicts_of(sheets)
+  }
+}
+
 fn report_of(text: Str) -> Text {
   roster = parse_roster(Entrant.all.map(entrant => entrant.title).join("\n"))
   report.render(parse_contest(text, roster), 3)
