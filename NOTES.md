@@ -21,7 +21,7 @@
 - Names that differ only in case, spacing, invisible characters or how an accent was typed are one project. The report uses the spelling in the list of finalists, or else the one that sorts first, without its left-to-right and right-to-left marks.
 - Projects and pairs are listed in the order of their names, which says nothing about merit.
 - Headings may be in any case, and the first header may have them in any order. Invisible characters, and spaces around a heading, are ignored. The first header can't have winner or loser twice, but its other headings may repeat.
-- Empty lines are skipped, even above the first header. So are rows whose cells are all blank, if they have as many cells as that header.
+- Empty lines are skipped, even above the first header or with a byte order mark, so an empty sheet can be joined anywhere. Rows whose cells are all blank are skipped too, if they have as many cells as that header.
 - Any row that has both headings is taken for a header, even if one of them is a judge's name or a note.
 - A later header with a heading past the first header's last column differs from the first, since it may be two headers that have run together.
 - Ditto marks (a `"` by itself in a cell) are an error in any column, since CSV would join their rows into one. So is a row of several lines that looks the same, because a quoted cell has a comma at one end, and a comma or a line break at the other.

@@ -270,20 +270,26 @@ fn Roster.parse_row(edit self, row: [Text], columns: Columns) -> Verdict? {
   @parse_verdict(row[columns.winner], row[columns.loser])
 }
 
+const byte_order_mark = "\u{feff}"
+
 fn can_start_sheet(text: Str) -> Bool {
+  // An empty sheet has at most blank lines before the next one's mark, or the end of the input.
+  if text.is_empty() or text.starts_with(byte_order_mark) { return true }
+  if text.starts_with("\n") or text.starts_with("\r\n") { return true }
+
   var reader = csv.reader(text, ',')
   has_row = reader.next() catch _ { false }  // Malformed CSV is reported when the rows are read.
   has_row and (has_both_headings(reader.row) or is_empty_row(reader.row))
 }
 
-// Removes the byte order mark from the start of each later sheet. The CSV reader only skips one at
-// the top, and would refuse a quote or a blank line after any other.
+// Removes the byte order mark from the start of each sheet. The CSV reader only skips one at the
+// top, and would refuse a quote or a blank line after any other.
 fn without_sheet_marks(text: Str) -> Text {
-  marked_line = "\n\u{feff}"
   var unmarked = "", rest = text
-  while rest.cut_text(marked_line) is (before, some(after)) {
+  while rest.cut_text(byte_order_mark) is (before, some(after)) {
     unmarked.add(before)
-    unmarked.add(if can_start_sheet(after) { "\n" } else { marked_line })
+    starts_line = unmarked.is_empty() or unmarked.ends_with("\n")
+    if not (starts_line and can_start_sheet(after)) { unmarked.add(byte_order_mark) }
     rest = after
   }
 
