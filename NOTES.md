@@ -1,6 +1,11 @@
 # Notes
 
 ## Open questions about the spec
+- **Should a cell that has line breaks be refused?** Two stray quotes in one column, as in a note `"wow` and a later one `so good"`, are valid CSV for one long cell. The verdicts between them are lost with no warning, which breaks rule 6. Refusing every such cell would stop that, but would also refuse real notes of several lines.
+- **Should a later header that's misspelled be refused?** `looser,winner` has only one of the headings, so it counts as a verdict, and the rows under it are read backwards, which breaks rule 8. `--finalists` catches it. Without that list, the only sign is two extra finalists. Allowing projects called Winner or Loser only when they're listed would catch it, but not a header such as `worse,better`.
+- **Should "Winner beats Loser" be refused when both are finalists?** It's skipped as a header, with no warning, while "Loser beats Winner" is refused.
+- **Should a later header with a heading twice be refused?** `winner,loser,Winner` is refused as the first header. Later it's accepted, if the first has three columns, and its first two are used.
+- **Should names be matched more loosely?** `Data Viz` and `DataViz` are two projects, and so are `Bo's` and `Bo’s`, and the Turkish `Işık` and `IŞIK`. A looser match could merge projects that really differ. `--finalists` refuses the spelling that isn't listed.
 - **May a later sheet have more or fewer columns than the first?** Its header is accepted if winner and loser are in the same columns. But every verdict has to have as many cells as the first header, so a sheet that adds a column of notes is refused at its first verdict.
 
 ## Rules that must always hold
@@ -18,7 +23,7 @@
 - A repeated verdict counts each time, and opposite verdicts both count, so every ranking contradicts one of them.
 - Each prize is decided by itself, so 3rd can be settled while 1st is open.
 - With fewer than three finalists, each place has a prize by default. Asking for more prizes than places is an error.
-- Names that differ only in case, spacing, invisible characters or how an accent was typed are one project. The report uses the spelling in the list of finalists, or else the one that sorts first, without its left-to-right and right-to-left marks.
+- Names that differ only in case, the amount or kind of space around their words, invisible characters or how an accent was typed are one project. A tab or a line break counts as a space. The report uses the spelling in the list of finalists, or else the one that sorts first, without its left-to-right and right-to-left marks.
 - Projects and pairs are listed in the order of their names, which says nothing about merit.
 - Headings may be in any case, and the first header may have them in any order. Invisible characters, and spaces around a heading, are ignored. The first header can't have winner or loser twice, but its other headings may repeat.
 - Empty lines are skipped, even above the first header or with a byte order mark, so an empty sheet can be joined anywhere. Rows whose cells are all blank are skipped too, if they have as many cells as that header.

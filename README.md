@@ -3,7 +3,7 @@
 `prizes` takes hackathon judges' head-to-head verdicts on up to sixteen finalists, and counts the *best rankings*: all those that contradict the fewest verdicts. It shows how often each project holds each place, which prizes are settled, and which pair of projects the best rankings divide on most evenly.
 
 ## Running it
-Build it with `stet build -o tmp/prizes`. The verdicts are CSV, with one on each row, under a header that has the columns `winner` and `loser`. Other columns are ignored.
+Build it with `stet build -o tmp/prizes`. The verdicts are CSV, with one on each row, under a header that has the columns `winner` and `loser`. Other columns are ignored. Write every name out, since ditto marks (`"`) don't repeat the row above.
 
     $ head -3 examples/verdicts.csv
     judge,winner,loser
@@ -44,9 +44,10 @@ Judges' sheets can be joined end to end, in any order, with their headers left i
 
     $ cat ann.csv bo.csv cy.csv | tmp/prizes
 
-- A later row that has the headings `winner` and `loser` in the same columns as the first header is skipped. Its case, its spacing, a byte order mark and its other cells make no difference.
+- A later row that has the headings `winner` and `loser` in the same columns as the first header is skipped. Its case, its spacing, a byte order mark and its other cells make no difference, unless it repeats a heading past the first header's last column.
 - A row that has both headings in any other columns is refused, since the verdicts under it could be read backwards.
-- A row with only one of those words is a verdict, so a project may be called Winner or Loser. But **a project called Winner can't be compared with one called Loser**, because that row would be taken for a header.
+- A row with only one of those words is a verdict, so a project may be called Winner or Loser. But **a project called Winner can't be compared with one called Loser**, because that row would be taken for a header. If Winner won, it's skipped with no warning.
+- A later header that's misspelled, such as `looser,winner`, is therefore a verdict too, and the rows under it may be read backwards. `--finalists` catches that.
 - Lines in messages are counted from the top of the whole input.
 
 ## What's proved
@@ -58,7 +59,7 @@ Judges' sheets can be joined end to end, in any order, with their headers left i
 - The pairs that are chosen are exactly those that the best rankings divide on most evenly, each of them once. There are none just when there's only one best ranking, so an open prize always comes with a pair.
 - Entry order and names never break a tie. The count sees only a number for each project. If the projects are numbered another way and the verdicts come in another order, each project keeps its counts, its prizes and its pairs.
 
-**The reading,** in src/input.stet. These take the cells of a row, which columns to use and which names match as given.
+**The reading,** in src/input.stet. These don't cover how a row is split into cells, which columns are used, which names match, or which rows count as headers or as empty.
 - A row that's accepted gives a verdict unless it's taken for a header or is empty. The winner is the project in the winner's column, and the loser is a different one, in the loser's.
 - Later rows don't change which projects a verdict is between, and nor does sorting the finalists by name.
 
@@ -66,7 +67,7 @@ Judges' sheets can be joined end to end, in any order, with their headers left i
 
 ## What's only tested
 - **Putting the results into the report.** src/main.tests draws verdicts on up to six finalists, runs the command, and compares its whole output with a report that's written from a list of every ranking. src/report.tests compares some fields of eight to sixteen in the same way.
-- **The rest of the reading:** splitting the CSV, recognizing a header and finding its columns, collecting every row's verdict, matching names and choosing their spellings, and which rows are refused. src/sheets.tests draws sheets, and checks that joined sheets give the report of one sheet, that no header is counted, that no verdict is lost or read backwards, and that a bad row is refused with its line.
+- **The rest of the reading:** splitting the CSV, recognizing a header or an empty row, finding the columns, collecting every row's verdict, matching names and choosing their spellings, and which rows are refused. src/sheets.tests draws sheets, and checks that joined sheets give the report of one sheet, that no header is counted, that no verdict is lost or read backwards, that a bad row is refused with its line, and that ditto marks are refused.
 - That the printed report is the same when the rows are reordered, and says the same when the projects are renamed.
 - The options, the messages and the exit codes.
 - That reading and printing finish. The libraries that they call keep their own checks at run time, and no proof covers running out of memory. test/run.sh runs the built program on 120,119 verdicts, and on the largest counts, where all 16! rankings are best.
