@@ -13,6 +13,12 @@ fn refusal(exit_code: u8, message: Str) -> CommandResult {
   CommandResult { exit_code, stderr: "prizes: {message}\n" }
 }
 
+// The model's report on three finalists, which are given in the order that it should list them.
+fn report_on(names: [Text], verdicts: [(Int, Int)]) -> CommandResult {
+  best = model.best_rankings(names.size, verdicts)
+  CommandResult { stdout: expected_report(names, names, verdicts, best, 3) }
+}
+
 test "the verdicts come from a file or from standard input" with scenarios {
   stdout = """
     Finalists: 4
@@ -167,6 +173,45 @@ test "ditto marks get a message and no report" with scenarios {
   with_tool(() => {
     expect run_command("", input: "judge,winner,loser\nAnn,Atlas,Beacon\n{rows}")
       == refusal(1, "standard input: line 3: {ditto}")
+  })
+}
+
+const joined_rows = "a stray quote or a ditto mark may have joined rows: "
+  + "two or more of this row's lines have enough commas to be rows"
+
+test "stray quotes get a message and no report" with scenarios {
+  notes = """
+    winner,loser,note
+    Atlas,Beacon,"wow
+    Beacon,Atlas,
+    Beacon,Atlas,so good"
+    Beacon,Cinder,
+
+    """
+  with_tool(() => {
+    write_file("finalists.txt", "Atlas\nBeacon\nCinder\n")
+    expect run_command("--finalists finalists.txt", input: notes)
+      == refusal(1, "standard input: line 2: {joined_rows}")
+    expect run_command("", input: "winner,loser\nAtlas,Beacon\n\nAtlas,\"Beacon\nCinder,Drift\"\n")
+      == refusal(1, "standard input: line 4: {joined_rows}")
+  })
+}
+
+test "a note may have several lines, unless two of them could be rows" with scenarios {
+  accepted = """
+    winner,loser,note
+    Atlas,Beacon,"Close, very close,
+    but Atlas ran, at least"
+    Beacon,Cinder,"
+    fast,"
+    Atlas,Cinder,"\"\""
+
+    """
+  refused = "winner,loser,note\nAtlas,Beacon,\nBeacon,Cinder,\"Good demo\nquick, clear, funny\"\n"
+  with_tool(() => {
+    expect run_command("", input: accepted)
+      == report_on(["Atlas", "Beacon", "Cinder"], [(0, 1), (1, 2), (0, 2)])
+    expect run_command("", input: refused) == refusal(1, "standard input: line 3: {joined_rows}")
   })
 }
 
