@@ -94,6 +94,12 @@ fn verdicts_in(contest: Contest) -> List<(Text, Text)> {
   })
 }
 
+// Returns the line and the message, or none if the text is accepted.
+fn refusal_of(text: Str) -> (Int, Text)? {
+  _ = parse_contest(text) catch e { return (e.line, e.problem.message()) }
+  none
+}
+
 type Sheets = List<Sheet> where it.size > 0
 
 test "joined sheets have just the verdicts that the judges gave" (sheets: Sheets, layout: Layout) {
@@ -229,24 +235,80 @@ test "a sheet with ditto marks is refused, wherever they are" {
   }
 }
 
+test "two quotes never lose a row, wherever they fall below the first header" {
+  (header, rows) = each(
+    ("winner,loser", "A,B\nB,C\n,\n\nwinner,loser\nC,A"),
+    ("winner,loser,note", "A,B,x\nB,C,\n,,\n\nwinner,loser,note\nC,A,y"),
+    ("judge,loser,room,winner", "x,B,1,A\n,C,,B\n,,,\n\njudge,loser,room,winner\ny,A,2,C"),
+  )
+  ending = each("\n", "\r\n")
+  for close in 0..=rows.size {
+    for open in 0..=close {
+      quoted = "{rows[..open]}\"{rows[open..close]}\"{rows[close..]}"
+      contest = parse_contest("{header}\n{quoted}\n".replace("\n", ending)) catch _ { continue }
+      expect verdicts_in(contest) == [("A", "B"), ("B", "C"), ("C", "A")]
+    }
+  }
+}
+
+table Stray | before: Str | after: Str {
+  no_quote  | ""          | ""
+  opening   | `"`         | ""
+  closing   | ""          | `"`
+}
+
+// Quotes that pair up within a line can make up for the width that a pair across lines adds.
+test "any number of stray quotes never lose a verdict" {
+  for choices in 0..3.pow(9) {
+    var text = "winner,loser,note\n"
+    for at, word in ["A", "B", "x", "B", "C", "y", "C", "A", "z"] {
+      stray = Stray.all[choices / 3.pow(at) % 3]
+      text.add("{stray.before}{word}{stray.after}{if at % 3 == 2 { "\n" } else { "," }}")
+    }
+
+    contest = parse_contest(text) catch _ { continue }
+    expect verdicts_in(contest) == [("A", "B"), ("B", "C"), ("C", "A")]
+  }
+}
+
 // Some of these look like rows.
 table NoteLine | text: Str {
   blank        | ""
   words        | "Ann and Bo"
+  comma        | ","
   listing      | "quick, clear,"
   verdict      | "Ann,Closer,Atlas"
   header       | "judge,loser,winner"
+  long_listing | "a, b, c, d, e"
   ditto        | `""`
 }
 
-// With no word at either end, a note can have the very same text as two rows with ditto marks.
-test "a quoted note that begins or ends with a word changes no verdict" (
+type SpareColumns = Int where 0 <= it <= 2
+
+test "a note is ignored, unless two lines of its row have the commas of a row" (
   lines: List<NoteLine>,
   layout: Layout,
+  spare_columns: SpareColumns,
+  has_crlf: Bool,
 ) {
-  text = lines.map(line => line.text).join("\n")
-  note = each("Seen{text}", "{text}Seen")
-  header = layout.row("winner", "loser", "note")
-  row = layout.row("Atlas", "Closer", "\"{note}\"")
-  expect verdicts_in(parse_contest("{header}\n{row}\n")) == [("Atlas", "Closer")]
+  note = "\"{lines.map(line => line.text).join(if has_crlf { "\r\n" } else { "\n" })}\""
+  padding = ",".repeat(spare_columns)
+  header = layout.row("winner", "loser", "note") + padding
+  verdict = layout.row("Atlas", "Closer", "") + padding
+  noted_header = layout.row("winner", "loser", note) + padding
+  noted_verdict = layout.row("Atlas", "Closer", note) + padding
+  (above, row, below) = each(
+    ("", noted_header, verdict),
+    ("{header}\n", noted_verdict, ""),
+    ("{header}\n{verdict}\n", noted_header, ""),
+  )
+
+  text = "{above}{row}\n{below}"
+  if row.lines().count(line => line.count(",") >= header.count(",")) < 2 {
+    expect verdicts_in(parse_contest(text)) == [("Atlas", "Closer")]
+  } else {
+    expect refusal_of(text) is some((line, message))
+      and line == above.count("\n") + 1
+      and message.starts_with("a stray quote or a ditto mark may have joined rows")
+  }
 }
