@@ -1,7 +1,6 @@
 # Notes
 
 ## Open questions about the spec
-- **Should a cell that has line breaks be refused?** Two stray quotes in one column, as in a note `"wow` and a later one `so good"`, are valid CSV for one long cell. The verdicts between them are lost with no warning, which breaks rule 6. Refusing every such cell would stop that, but would also refuse real notes of several lines.
 - **Should a later header that's misspelled be refused?** `looser,winner` has only one of the headings, so it counts as a verdict, and the rows under it are read backwards, which breaks rule 8. `--finalists` catches it. Without that list, the only sign is two extra finalists. Allowing projects called Winner or Loser only when they're listed would catch it, but not a header such as `worse,better`.
 - **Should "Winner beats Loser" be refused when both are finalists?** It's skipped as a header, with no warning, while "Loser beats Winner" is refused.
 - **Should a later header with a heading twice be refused?** `winner,loser,Winner` is refused as the first header. Later it's accepted, if the first has three columns, and its first two are used.
@@ -17,6 +16,7 @@
 6. Every verdict counts once. If one can't be understood, there's an error and no result.
 7. Sheets with the same columns, joined in any order, give the same report as one sheet that has all their verdicts.
 8. A header is never counted as a verdict, and no verdict is ever read backwards.
+9. Below the first header, two lines that were each typed as a whole row are never read as one, wherever quotes fall in them.
 
 ## Other rules
 - The most evenly divided pair is chosen from all pairs, even those with no bearing on a prize. If several tie, all of them are named.
@@ -29,6 +29,7 @@
 - Empty lines are skipped, even above the first header or with a byte order mark, so an empty sheet can be joined anywhere. Rows whose cells are all blank are skipped too, if they have as many cells as that header.
 - Any row that has both headings is taken for a header, even if one of them is a judge's name or a note.
 - A later header with a heading past the first header's last column differs from the first, since it may be two headers that have run together.
-- Ditto marks (a `"` by itself in a cell) are an error in any column, since CSV would join their rows into one. So is a row of several lines that looks the same, because a quoted cell has a comma at one end, and a comma or a line break at the other.
+- A line ends with LF or CR LF. A CR by itself inside quotes doesn't start another.
+- Stray quotes that don't pair up into well-formed CSV get the message for malformed CSV. It gives the line of the quote that's out of place, which may be below the one where the row begins.
 - These are errors: text that isn't UTF-8, malformed CSV, a blank name, a name with a control character (which includes one that overrides, embeds or isolates the direction of text), a project that beats itself, a seventeenth finalist, a finalist listed twice, and having no finalists at all.
 - A header with no verdicts is accepted if there's a list of finalists. Every ranking is then best.

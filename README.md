@@ -39,6 +39,13 @@ Build it with `stet build -o tmp/prizes`. The verdicts are CSV, with one on each
 
 It exits with 0 after a report, whether or not the prizes are settled. It exits with 1 for a mistake in the input, 2 for a wrong option or a file that can't be read, and 3 if the report can't be written.
 
+## Quotes and notes of several lines
+A quoted cell may run over several lines. But two stray quotes, such as a note `"wow` and a later one `so good"`, look just the same, and would swallow the verdicts between them. So **a row is refused if two or more of its lines each have enough commas to be a row**, which is at least one fewer than the first header has cells. Commas inside quotes count, and headers follow the rule too. The message gives the line where the row begins.
+
+- If a quote there is a stray one, remove it. If it's a ditto mark, write out what it stands for.
+- Some real notes are refused too. Under `winner,loser,note`, one is a note with `Good demo` on its first line and `quick, clear, funny` on its second. Put such a note on one line, or take out its commas.
+- A line with too few commas to be a row is taken for part of the note. So stray quotes can still swallow a verdict that was typed with cells missing.
+
 ## Joining sheets
 Judges' sheets can be joined end to end, in any order, with their headers left in. Each has to have the same columns, and end with a line break.
 
@@ -67,7 +74,7 @@ Judges' sheets can be joined end to end, in any order, with their headers left i
 
 ## What's only tested
 - **Putting the results into the report.** src/main.tests draws verdicts on up to six finalists, runs the command, and compares its whole output with a report that's written from a list of every ranking. src/report.tests compares some fields of eight to sixteen in the same way.
-- **The rest of the reading:** splitting the CSV, recognizing a header or an empty row, finding the columns, collecting every row's verdict, matching names and choosing their spellings, and which rows are refused. src/sheets.tests draws sheets, and checks that joined sheets give the report of one sheet, that no header is counted, that no verdict is lost or read backwards, that a bad row is refused with its line, and that ditto marks are refused.
+- **The rest of the reading:** splitting the CSV, recognizing a header or an empty row, finding the columns, collecting every row's verdict, matching names and choosing their spellings, and which rows are refused. src/sheets.tests draws sheets, and checks that joined sheets give the report of one sheet, that no header is counted, that no verdict is lost or read backwards, that a bad row is refused with its line, that ditto marks are refused, and that stray quotes never join two whole rows.
 - That the printed report is the same when the rows are reordered, and says the same when the projects are renamed.
 - The options, the messages and the exit codes.
 - That reading and printing finish. The libraries that they call keep their own checks at run time, and no proof covers running out of memory. test/run.sh runs the built program on 120,119 verdicts, and on the largest counts, where all 16! rankings are best.

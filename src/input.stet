@@ -15,7 +15,7 @@ pub type Problem =
   | bad_csv(csv.ErrorKind)
   | missing_header
   | different_header
-  | ditto_mark
+  | joined_rows
   | blank_name
   | unprintable_name
   | beats_itself(Text)
@@ -29,7 +29,8 @@ pub fn Problem.message(self) -> Text {
     :missing_header => "expected a header with the columns winner and loser"
     :different_header =>
       "this header differs from the first: winner and loser have to be in the same columns"
-    :ditto_mark => "a quote by itself runs this row into a later one: write out what it stands for"
+    :joined_rows => "a stray quote or a ditto mark may have joined rows: "
+      + "two or more of this row's lines have enough commas to be rows"
     :blank_name => "a project's name is blank"
     :unprintable_name => "a project's name has a control character"
     :beats_itself(name) => "\"{name}\" is both the winner and the loser"
@@ -234,15 +235,13 @@ fn Columns.agree_with(self, header: [Text]) -> Bool {
   is_heading(header[@winner], "winner") and is_heading(header[@loser], "loser")
 }
 
-// To CSV, two ditto marks (") are the quotes around one cell, which swallows all that's between
-// them. If the row is still of the right width, then it has swallowed a line break, and some cell
-// has a comma at one end, and a comma or a line break at the other.
-fn has_ditto_marks(row: [Text]) -> Bool {
-  row.any(cell => cell.has('\n')) and row.any(cell => {
-    text = cell.trim_chars(ascii_set(" \t\r"))
-    (text.starts_with(",") and (text.ends_with(",") or text.ends_with("\n")))
-      or (text.starts_with("\n") and text.ends_with(","))
-  })
+// To CSV, two stray quotes or ditto marks (") enclose one cell, which swallows the rows between
+// them. Nothing tells that from a note of several lines, so this goes by the commas on each line.
+fn Columns.may_be_joined_rows(self, row: [Text]) -> Bool {
+  if not row.any(cell => cell.has('\n')) { return false }
+
+  // Joining the cells gives back the lines as they were typed, apart from their quotes.
+  row.join(",").lines().count(line => line.count(",") >= @count - 1) >= 2
 }
 
 // Returns none for a header or an empty row.
@@ -259,7 +258,7 @@ fn Roster.parse_row(edit self, row: [Text], columns: Columns) -> Verdict? {
 
   claim @extends(old self)
 
-  if has_ditto_marks(row) { fail Problem.ditto_mark }
+  if columns.may_be_joined_rows(row) { fail Problem.joined_rows }
   if has_both_headings(row) {
     if not columns.agree_with(row) { fail Problem.different_header }
     return none

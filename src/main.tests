@@ -163,8 +163,10 @@ test "headers alone are no verdicts" with scenarios {
   })
 }
 
+const joined_rows = "a stray quote or a ditto mark may have joined rows: "
+  + "two or more of this row's lines have enough commas to be rows"
+
 test "ditto marks get a message and no report" with scenarios {
-  ditto = "a quote by itself runs this row into a later one: write out what it stands for"
   rows = each(
     "\",Beacon,Atlas\n\",Beacon,Cinder\n",
     "Bo,\",Cinder\nBo,\",Drift\n",
@@ -172,12 +174,9 @@ test "ditto marks get a message and no report" with scenarios {
   )
   with_tool(() => {
     expect run_command("", input: "judge,winner,loser\nAnn,Atlas,Beacon\n{rows}")
-      == refusal(1, "standard input: line 3: {ditto}")
+      == refusal(1, "standard input: line 3: {joined_rows}")
   })
 }
-
-const joined_rows = "a stray quote or a ditto mark may have joined rows: "
-  + "two or more of this row's lines have enough commas to be rows"
 
 test "stray quotes get a message and no report" with scenarios {
   notes = """
