@@ -214,6 +214,14 @@ test "a note may have several lines, unless two of them could be rows" with scen
   })
 }
 
+test "a spreadsheet's ditto mark gets a message and no report" with scenarios {
+  ditto = "a project's name is only a ditto mark: write out the name that it stands for"
+  sheet = "judge,winner,loser\nAnn,Atlas,Beacon\nAnn,\"\"\"\",Cinder\nAnn,\"\"\"\",Drift\n"
+  with_tool(() => {
+    expect run_command("", input: sheet) == refusal(1, "standard input: line 3: {ditto}")
+  })
+}
+
 // These are in the order of their names, which isn't the order of their bytes.
 table Entrant | usual: Str   | shouted: Str {
   atlas       | "atlas"      | "ATLAS"
