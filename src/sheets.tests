@@ -235,6 +235,54 @@ test "a sheet with ditto marks is refused, wherever they are" {
   }
 }
 
+table Ditto | mark: Str {
+  straight  | `"`
+  opening   | "“"
+  closing   | "”"
+}
+
+// These can't be seen in a cell.
+table Padding    | text: Str {
+  space          | " "
+  tab            | "\t"
+  no_break_space | "\u{a0}"
+  zero_width     | "\u{200b}"
+  soft_hyphen    | "\u{ad}"
+  direction_mark | "\u{200f}"
+}
+
+fn padded(text: Str, before: [Padding], after: [Padding]) -> Text {
+  "{before.map(padding => padding.text).join("")}{text}{after.map(padding => padding.text).join("")}"
+}
+
+fn exported(cell: Str) -> Text { "\"{cell.replace(`"`, `""`)}\"" }
+
+test "a ditto mark is never a finalist, and is ignored in another column" (
+  sheets: Sheets,
+  layout: Layout,
+  before: List<Padding>,
+  after: List<Padding>,
+) {
+  typed = padded(each(Ditto.all).mark, before, after)
+  cell = exported(typed)
+  above = joined(sheets, layout)
+  for row in [layout.row(cell, "Atlas", "Ann"), layout.row("Atlas", cell, "Ann")] {
+    expect refusal_of(above + row) is some((line, message))
+      and line == above.count("\n") + 1
+      and message.contains("ditto mark")
+  }
+
+  expect parse_roster("Atlas\n{typed}\n") fails BadLine { line: 2, .. }
+  expect verdicts_in(parse_contest(above + layout.row("Atlas", "Closer", cell)))
+    == verdicts_of(sheets) + [("Atlas", "Closer")]
+}
+
+test "a name may have a quote along with other text" {
+  mark = each(Ditto.all).mark
+  name = each("{mark}Fox", "7{mark}", "{mark}{mark}")
+  expect verdicts_in(parse_contest("winner,loser\n{exported(name)},Atlas\n")) == [(name, "Atlas")]
+}
+
 test "two quotes never lose a row, wherever they fall below the first header" {
   (header, rows) = each(
     ("winner,loser", "A,B\nB,C\n,\n\nwinner,loser\nC,A"),
