@@ -29,6 +29,7 @@
 - Empty lines are skipped, even above the first header or with a byte order mark, so an empty sheet can be joined anywhere. Rows whose cells are all blank are skipped too, if they have as many cells as that header.
 - Any row that has both headings is taken for a header, even if one of them is a judge's name or a note.
 - A later header with a heading past the first header's last column differs from the first, since it may be two headers that have run together.
+- A ditto mark is refused as a name even with spaces or invisible characters around it, and in the list of finalists too. Other marks, such as `''` and `〃`, are ordinary names.
 - A line ends with LF or CR LF. A CR by itself inside quotes doesn't start another.
 - Stray quotes that don't pair up into well-formed CSV get the message for malformed CSV. It gives the line of the quote that's out of place, which may be below the one where the row begins.
 - These are errors: text that isn't UTF-8, malformed CSV, a blank name, a name with a control character (which includes one that overrides, embeds or isolates the direction of text), a project that beats itself, a seventeenth finalist, a finalist listed twice, and having no finalists at all.

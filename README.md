@@ -3,7 +3,7 @@
 `prizes` takes hackathon judges' head-to-head verdicts on up to sixteen finalists, and counts the *best rankings*: all those that contradict the fewest verdicts. It shows how often each project holds each place, which prizes are settled, and which pair of projects the best rankings divide on most evenly.
 
 ## Running it
-Build it with `stet build -o tmp/prizes`. The verdicts are CSV, with one on each row, under a header that has the columns `winner` and `loser`. Other columns are ignored. Write every name out, since ditto marks (`"`) don't repeat the row above.
+Build it with `stet build -o tmp/prizes`. The verdicts are CSV, with one on each row, under a header that has the columns `winner` and `loser`. Other columns are ignored. Write every name out, since ditto marks don't repeat the row above. A name that's only a double quote (`"`, `“` or `”`) is refused.
 
     $ head -3 examples/verdicts.csv
     judge,winner,loser

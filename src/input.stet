@@ -17,6 +17,7 @@ pub type Problem =
   | different_header
   | joined_rows
   | blank_name
+  | ditto_name
   | unprintable_name
   | beats_itself(Text)
   | too_many_finalists(Text)
@@ -32,6 +33,7 @@ pub fn Problem.message(self) -> Text {
     :joined_rows => "a stray quote or a ditto mark may have joined rows: "
       + "two or more of this row's lines have enough commas to be rows"
     :blank_name => "a project's name is blank"
+    :ditto_name => "a project's name is only a ditto mark: write out the name that it stands for"
     :unprintable_name => "a project's name has a control character"
     :beats_itself(name) => "\"{name}\" is both the winner and the loser"
     :too_many_finalists(name) =>
@@ -68,6 +70,7 @@ fn parse_name(typed: Str) -> Name {
   if spelling.chars.any(char => char.is_unsafe_to_print()) { fail Problem.unprintable_name }
   key = unicode.name_key(single_spaced(visible_part(spelling)))
   if key.is_empty() { fail Problem.blank_name }
+  if key == `"` or key == "“" or key == "”" { fail Problem.ditto_name }
   Name { key, spelling }
 }
 
