@@ -222,6 +222,18 @@ test "a spreadsheet's ditto mark gets a message and no report" with scenarios {
   })
 }
 
+test "straight and curly quotes don't split a project" with scenarios {
+  with_tool(() => {
+    expect run_command("", input: "winner,loser\nBo’s App,Atlas\nCinder,Bo's App\n")
+      == report_on(["Atlas", "Bo's App", "Cinder"], [(1, 0), (2, 1)])
+
+    write_file("finalists.txt", "The “Fox”\nBo’s App\nAtlas\n")
+    sheet = "winner,loser\nBo's App,\"The \"\"Fox\"\"\"\nBo‘s App,Atlas\n"
+    expect run_command("--finalists finalists.txt", input: sheet)
+      == report_on(["Atlas", "Bo’s App", "The “Fox”"], [(1, 2), (1, 0)])
+  })
+}
+
 // These are in the order of their names, which isn't the order of their bytes.
 table Entrant | usual: Str   | shouted: Str {
   atlas       | "atlas"      | "ATLAS"
