@@ -360,3 +360,64 @@ test "a note is ignored, unless two lines of its row have the commas of a row" (
       and message.starts_with("a stray quote or a ditto mark may have joined rows")
   }
 }
+
+// A character of a name, and the ways that it gets typed. The last four match only themselves.
+table Glyph  | plain: Str | typings: List<Text> {
+  letter     | "a"        | ["a"]
+  apostrophe | "'"        | ["'", "‘", "’"]
+  quote      | `"`        | [`"`, "“", "”"]
+  backtick   | "`"        | ["`"]
+  prime      | "′"        | ["′"]
+  low_quote  | "„"        | ["„"]
+  guillemet  | "«"        | ["«"]
+}
+
+// Two glyphs are enough to be more than a ditto mark, and few enough for names to recur.
+type Title = List<Glyph> where 2 <= it.size <= 3
+type Titles = List<Title> where 2 <= it.size <= 6
+
+fn plainly(title: [Glyph]) -> Text { title.map(glyph => glyph.plain).join("") }
+
+fn type_out(title: [Glyph], edit rng: random.Rng) -> Text {
+  var text = ""
+  for glyph in title { text.add(glyph.typings[rng.below(glyph.typings.size)]) }
+  text
+}
+
+test "straight or curly quotes change only the spelling that's shown" (titles: Titles, seed: u64) {
+  var finalists = titles.sorted_by(title => plainly(title)), rng = random.new(seed)
+  finalists.dedup()
+
+  // Each finalist beats all that are listed before it, so the verdicts show the order too.
+  var text = "winner,loser\n", given = List<(Int, Int)>()
+  var mentions = List.filled(finalists.size, List<Text>())
+  for winner in 0..finalists.size {
+    for loser in 0..winner {
+      won = type_out(finalists[winner], edit rng)
+      lost = type_out(finalists[loser], edit rng)
+      text.add("{exported(won)},{exported(lost)}\n")
+      given.push((winner, loser))
+      mentions[winner].push(won)
+      mentions[loser].push(lost)
+    }
+  }
+
+  listed = finalists.map(title => type_out(title, edit rng))
+  (contest, shown) = each(
+    (parse_contest(text), mentions.filter_map(spellings => spellings.sorted().first())),
+    (parse_contest(text, parse_roster(listed.reversed().join("\n"))), listed),
+  )
+  expect contest.names == shown
+  expect contest.judging.verdicts.map(verdict => (Int(verdict.winner), Int(verdict.loser))) == given
+}
+
+test "a name that's typed two ways can't be listed twice or beat itself" (title: Title, seed: u64) {
+  var rng = random.new(seed)
+  one = type_out(title, edit rng)
+  other = type_out(title, edit rng)
+  expect parse_roster("{one}\n{other}\n") fails BadLine { line: 2, problem: :listed_twice(_) }
+  expect parse_contest("winner,loser\n{exported(one)},{exported(other)}\n") fails BadLine {
+    line: 2,
+    problem: :beats_itself(_),
+  }
+}
