@@ -4,7 +4,6 @@
 - **Should a later header that's misspelled be refused?** `looser,winner` has only one of the headings, so it counts as a verdict, and the rows under it are read backwards, which breaks rule 8. `--finalists` catches it. Without that list, the only sign is two extra finalists. Allowing projects called Winner or Loser only when they're listed would catch it, but not a header such as `worse,better`.
 - **Should "Winner beats Loser" be refused when both are finalists?** It's skipped as a header, with no warning, while "Loser beats Winner" is refused.
 - **Should a later header with a heading twice be refused?** `winner,loser,Winner` is refused as the first header. Later it's accepted, if the first has three columns, and its first two are used.
-- **Should names be matched more loosely?** `Data Viz` and `DataViz` are two projects, and so are `Bo's` and `Bo’s`, and the Turkish `Işık` and `IŞIK`. A looser match could merge projects that really differ. `--finalists` refuses the spelling that isn't listed.
 - **May a later sheet have more or fewer columns than the first?** Its header is accepted if winner and loser are in the same columns. But every verdict has to have as many cells as the first header, so a sheet that adds a column of notes is refused at its first verdict.
 
 ## Rules that must always hold
@@ -17,14 +16,15 @@
 7. Sheets with the same columns, joined in any order, give the same report as one sheet that has all their verdicts.
 8. A header is never counted as a verdict, and no verdict is ever read backwards.
 9. Below the first header, two lines that were each typed as a whole row are never read as one, wherever quotes fall in them.
+10. In well-formed CSV, typing a name's quotes straight or curly never changes a count or a prize.
 
 ## Other rules
 - The most evenly divided pair is chosen from all pairs, even those with no bearing on a prize. If several tie, all of them are named.
 - A repeated verdict counts each time, and opposite verdicts both count, so every ranking contradicts one of them.
 - Each prize is decided by itself, so 3rd can be settled while 1st is open.
 - With fewer than three finalists, each place has a prize by default. Asking for more prizes than places is an error.
-- Names that differ only in case, the amount or kind of space around their words, invisible characters or how an accent was typed are one project. A tab or a line break counts as a space. The report uses the spelling in the list of finalists, or else the one that sorts first, without its left-to-right and right-to-left marks.
-- Projects and pairs are listed in the order of their names, which says nothing about merit.
+- In a name, a tab or a line break counts as a space. The report uses the spelling in the list of finalists, or else the one that sorts first, without its left-to-right and right-to-left marks.
+- Projects and pairs are listed in the order of their names, as if their quotes were straight. The order says nothing about merit.
 - Headings may be in any case, and the first header may have them in any order. Invisible characters, and spaces around a heading, are ignored. The first header can't have winner or loser twice, but its other headings may repeat.
 - Empty lines are skipped, even above the first header or with a byte order mark, so an empty sheet can be joined anywhere. Rows whose cells are all blank are skipped too, if they have as many cells as that header.
 - Any row that has both headings is taken for a header, even if one of them is a judge's name or a note.

@@ -39,6 +39,11 @@ Build it with `stet build -o tmp/prizes`. The verdicts are CSV, with one on each
 
 It exits with 0 after a report, whether or not the prizes are settled. It exits with 1 for a mistake in the input, 2 for a wrong option or a file that can't be read, and 3 if the report can't be written.
 
+## Which names match
+Names are one project if they differ only in case, the amount or kind of space around their words, invisible characters, how an accent was typed, or whether their quotes are straight or curly. `‘` and `’` match `'`, and `“` and `”` match `"`, so `Bo’s App` is `Bo's App`.
+
+They match no more loosely than that. `Data Viz` and `DataViz` are two projects, and so are the Turkish `Işık` and `IŞIK`. `--finalists` refuses the spelling that isn't listed.
+
 ## Quotes and notes of several lines
 A quoted cell may run over several lines. But two stray quotes, such as a note `"wow` and a later one `so good"`, look just the same, and would swallow the verdicts between them. So **a row is refused if two or more of its lines each have enough commas to be a row**, which is at least one fewer than the first header has cells. Commas inside quotes count, and headers follow the rule too. The message gives the line where the row begins.
 

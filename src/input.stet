@@ -48,16 +48,23 @@ type Name { key: Text, spelling: Text }
 
 fn single_spaced(text: Str) -> Text { unicode.words(text).join(" ") }
 
-// Leaves out the invisible characters. Tags are among them, except after a black flag, where they
-// say which flag to show, such as Scotland's.
-fn visible_part(text: Str) -> Text {
-  var visible = "", is_in_flag = false
+// A phone or a word processor curls the quotes that are typed.
+table straightened(char: Char) -> Char {
+  '‘' or '’' => '\''
+  '“' or '”' => '"'
+  else       => char
+}
+
+// Straightens the quotes, and leaves out the invisible characters. Tags are among them, except
+// after a black flag, where they say which flag to show, such as Scotland's.
+fn plain_form(text: Str) -> Text {
+  var plain = "", is_in_flag = false
   for char in text.chars {
     is_in_flag = char == '🏴' or (is_in_flag and char is '\u{e0020}'..='\u{e007e}')
-    if is_in_flag or not unicode.is_default_ignorable(char) { visible.push_char(char) }
+    if is_in_flag or not unicode.is_default_ignorable(char) { plain.push_char(straightened(char)) }
   }
 
-  visible
+  plain
 }
 
 // These invisible marks are common in Hebrew and Arabic text, but aren't safe to print.
@@ -68,9 +75,9 @@ fn without_direction_marks(text: Str) -> Text {
 fn parse_name(typed: Str) -> Name {
   spelling = single_spaced(without_direction_marks(typed))
   if spelling.chars.any(char => char.is_unsafe_to_print()) { fail Problem.unprintable_name }
-  key = unicode.name_key(single_spaced(visible_part(spelling)))
+  key = unicode.name_key(single_spaced(plain_form(spelling)))
   if key.is_empty() { fail Problem.blank_name }
-  if key == `"` or key == "“" or key == "”" { fail Problem.ditto_name }
+  if key == `"` { fail Problem.ditto_name }
   Name { key, spelling }
 }
 
@@ -186,7 +193,7 @@ fn Roster.contest(self, verdicts: [Verdict]) -> Contest {
 }
 
 // A later sheet's byte order mark is one of the invisible characters that this leaves out.
-fn heading_key(cell: Str) -> Text { unicode.name_key(visible_part(cell)) }
+fn heading_key(cell: Str) -> Text { unicode.name_key(plain_form(cell)) }
 
 fn is_heading(cell: Str, heading: Str) -> Bool {
   // Every cell of the input comes here, so its ASCII letters rule most out before a key is made.
