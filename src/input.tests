@@ -142,7 +142,7 @@ test "a mistake in a later sheet is refused, with its line in the whole input" {
   expect error_in("{above}C,c\n") == "6: \"C\" is both the winner and the loser"
   (rows, kind) = each(
     ("A\n", csv.ErrorKind.wrong_cell_count),
-    (",,\n", csv.ErrorKind.wrong_cell_count),
+    (",,x\n", csv.ErrorKind.wrong_cell_count),
     ("winner,\"loser\n", csv.ErrorKind.unclosed_quote),
     ("winner, \"loser\"\n", csv.ErrorKind.bare_quote),
     ("\u{feff}\"A\",C\n", csv.ErrorKind.bare_quote),

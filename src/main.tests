@@ -234,6 +234,13 @@ test "straight and curly quotes don't split a project" with scenarios {
   })
 }
 
+test "blank rows of any width are skipped" with scenarios {
+  with_tool(() => {
+    expect run_command("", input: ",,,\nwinner,loser\nAtlas,Beacon\n   \nBeacon,Cinder\n , ,,\n")
+      == report_on(["Atlas", "Beacon", "Cinder"], [(0, 1), (1, 2)])
+  })
+}
+
 // These are in the order of their names, which isn't the order of their bytes.
 table Entrant | usual: Str   | shouted: Str {
   atlas       | "atlas"      | "ATLAS"
