@@ -260,6 +260,11 @@ fn Roster.parse_row(edit self, row: [Text], columns: Columns) -> Verdict? {
     (result is none) == (has_both_headings(row) or is_empty_row(row))
   }
 
+  // An empty row adds no finalist, and stops the run only if it may be several rows.
+  claim if is_empty_row(row) {
+    fails == columns.may_be_joined_rows(row) and identical(self, old self)
+  }
+
   claim if succeeds and result is some(verdict) {
     row.size == columns.count
       and @is_named(verdict.winner, row[columns.winner])

@@ -68,17 +68,23 @@ fn Sheet.verdicts(self) -> List<(Entrant, Entrant)> {
   @draws.filter(pair => pair.0 != pair.1 and pair is not (:winner, :loser) | (:loser, :winner))
 }
 
-fn Sheet.csv(self, layout: Layout) -> Text {
+fn Sheet.line_ending(self) -> Text {
+  if @has_crlf { "\r\n" } else { "\n" }
+}
+
+// Each row comes with its line ending.
+fn Sheet.rows(self, layout: Layout) -> List<Text> {
   var lines: List<Text> = @margin.lines
   lines.push(
     layout.row(@winner_typing.cell("winner"), @loser_typing.cell("loser"), @judge_heading.cell)
   )
   for (won, lost) in @verdicts() { lines.push(layout.row(won.title, lost.title, "Ann")) }
 
-  mark = if @has_byte_order_mark { "\u{feff}" } else { "" }
-  ending = if @has_crlf { "\r\n" } else { "\n" }
-  "{mark}{lines.join(ending)}{ending}"
+  if @has_byte_order_mark { lines[0].insert(0, "\u{feff}") }
+  lines.map(line => line + @line_ending())
 }
+
+fn Sheet.csv(self, layout: Layout) -> Text { @rows(layout).join("") }
 
 fn joined(sheets: [Sheet], layout: Layout) -> Text {
   sheets.map(sheet => sheet.csv(layout)).join("")
@@ -127,6 +133,42 @@ test "empty sheets change no verdict, wherever they're joined" (
     text = joined(sheets[..at], layout) + gap + joined(sheets[at..], layout)
     expect verdicts_in(parse_contest(text)) == verdicts_of(sheets)
   }
+}
+
+table BlankCell | text: Str {
+  empty         | ""
+  spaces        | "   "
+  tab           | "\t"
+  wide_spaces   | "\u{a0}\u{3000}"
+  zero_width    | "\u{200b}"
+  quoted        | `""`
+  quoted_space  | `" "`
+}
+
+test "a blank row of any width changes nothing but the line numbers, wherever it's added" (
+  sheet: Sheet,
+  layout: Layout,
+  cells: List<BlankCell>,
+  has_byte_order_mark: Bool,
+) {
+  mark = if has_byte_order_mark { "\u{feff}" } else { "" }
+  blank_row = "{mark}{cells.map(cell => cell.text).join(",")}{sheet.line_ending()}"
+  rows = sheet.rows(layout) + sheet.rows(layout)
+  contest = parse_contest(rows.join(""))
+  for at in 0..=rows.size {
+    text = rows[..at].join("") + blank_row + rows[at..].join("")
+    expect parse_contest(text) == contest
+    expect refusal_of(text + "x\n") is some((line, _)) and line == text.count("\n") + 1
+  }
+}
+
+test "a blank row of several lines is refused only if two of them have the commas of a row" {
+  sheet = "winner,loser,note\nA,B,\n"
+  (above, below) = each(("", sheet), (sheet, ""))
+  expect verdicts_in(parse_contest("{above},,,\"\n\",\n{below}")) == [("A", "B")]
+  expect refusal_of("{above},,\"\n\",,\n{below}") is some((line, message))
+    and line == above.count("\n") + 1
+    and message.starts_with("a stray quote or a ditto mark may have joined rows")
 }
 
 fn report_of(text: Str) -> Text {
