@@ -17,6 +17,7 @@
 8. A header is never counted as a verdict, and no verdict is ever read backwards.
 9. Below the first header, two lines that were each typed as a whole row are never read as one, wherever quotes fall in them.
 10. In well-formed CSV, typing a name's quotes straight or curly never changes a count or a prize.
+11. Adding a blank row between any two rows never changes the report. The one exception is a row of several lines that's refused for the sake of rule 9.
 
 ## Other rules
 - The most evenly divided pair is chosen from all pairs, even those with no bearing on a prize. If several tie, all of them are named.
@@ -26,7 +27,7 @@
 - In a name, a tab or a line break counts as a space. The report uses the spelling in the list of finalists, or else the one that sorts first, without its left-to-right and right-to-left marks.
 - Projects and pairs are listed in the order of their names, as if their quotes were straight. The order says nothing about merit.
 - Headings may be in any case, and the first header may have them in any order. Invisible characters, and spaces around a heading, are ignored. The first header can't have winner or loser twice, but its other headings may repeat.
-- Empty lines are skipped, even above the first header or with a byte order mark, so an empty sheet can be joined anywhere. Rows whose cells are all blank are skipped too, if they have as many cells as that header.
+- A cell is blank if it has only white space, zero-width spaces or joiners, or byte order marks. So an empty sheet can be joined anywhere. A row with any other invisible character, such as a soft hyphen or a direction mark, isn't skipped as blank.
 - Any row that has both headings is taken for a header, even if one of them is a judge's name or a note.
 - A later header with a heading past the first header's last column differs from the first, since it may be two headers that have run together.
 - A ditto mark is refused as a name even with spaces or invisible characters around it, and in the list of finalists too. Other marks, such as `''` and `〃`, are ordinary names.

@@ -3,7 +3,9 @@
 `prizes` takes hackathon judges' head-to-head verdicts on up to sixteen finalists, and counts the *best rankings*: all those that contradict the fewest verdicts. It shows how often each project holds each place, which prizes are settled, and which pair of projects the best rankings divide on most evenly.
 
 ## Running it
-Build it with `stet build -o tmp/prizes`. The verdicts are CSV, with one on each row, under a header that has the columns `winner` and `loser`. Other columns are ignored. Write every name out, since ditto marks don't repeat the row above. A name that's only a double quote (`"`, `“` or `”`) is refused.
+Build it with `stet build -o tmp/prizes`. The verdicts are CSV, with one on each row, under a header that has the columns `winner` and `loser`. Other columns are ignored. Blank lines, and rows whose cells are all blank, are skipped whatever their width, even above the header. They still count as lines in messages.
+
+Write every name out, since ditto marks don't repeat the row above. A name that's only a double quote (`"`, `“` or `”`) is refused.
 
     $ head -3 examples/verdicts.csv
     judge,winner,loser
@@ -45,7 +47,7 @@ Names are one project if they differ only in case, the amount or kind of space a
 They match no more loosely than that. `Data Viz` and `DataViz` are two projects, and so are the Turkish `Işık` and `IŞIK`. `--finalists` refuses the spelling that isn't listed.
 
 ## Quotes and notes of several lines
-A quoted cell may run over several lines. But two stray quotes, such as a note `"wow` and a later one `so good"`, look just the same, and would swallow the verdicts between them. So **a row is refused if two or more of its lines each have enough commas to be a row**, which is at least one fewer than the first header has cells. Commas inside quotes count, and headers follow the rule too. The message gives the line where the row begins.
+A quoted cell may run over several lines. But two stray quotes, such as a note `"wow` and a later one `so good"`, look just the same, and would swallow the verdicts between them. So **a row is refused if two or more of its lines each have enough commas to be a row**, which is at least one fewer than the first header has cells. Commas inside quotes count, and headers and blank rows follow the rule too. The message gives the line where the row begins.
 
 - If a quote there is a stray one, remove it. If it's a ditto mark, write out what it stands for.
 - Some real notes are refused too. Under `winner,loser,note`, one is a note with `Good demo` on its first line and `quick, clear, funny` on its second. Put such a note on one line, or take out its commas.

@@ -274,13 +274,13 @@ fn Roster.parse_row(edit self, row: [Text], columns: Columns) -> Verdict? {
   claim @extends(old self)
 
   if columns.may_be_joined_rows(row) { fail Problem.joined_rows }
+  if is_empty_row(row) { return none }
   if has_both_headings(row) {
     if not columns.agree_with(row) { fail Problem.different_header }
     return none
   }
 
   if row.size != columns.count { fail Problem.bad_csv(:wrong_cell_count) }
-  if is_empty_row(row) { return none }
   @parse_verdict(row[columns.winner], row[columns.loser])
 }
 
