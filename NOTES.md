@@ -1,10 +1,7 @@
 # Notes
 
 ## Open questions about the spec
-- **Should a later header that's misspelled be refused?** `looser,winner` has only one of the headings, so it counts as a verdict, and the rows under it are read backwards, which breaks rule 8. `--finalists` catches it. Without that list, the only sign is two extra finalists. Allowing projects called Winner or Loser only when they're listed would catch it, but not a header such as `worse,better`.
-- **Should "Winner beats Loser" be refused when both are finalists?** It's skipped as a header, with no warning, while "Loser beats Winner" is refused.
-- **Should a later header with a heading twice be refused?** `winner,loser,Winner` is refused as the first header. Later it's accepted, if the first has three columns, and its first two are used.
-- **May a later sheet have more or fewer columns than the first?** Its header is accepted if winner and loser are in the same columns. But every verdict has to have as many cells as the first header, so a sheet that adds a column of notes is refused at its first verdict.
+None.
 
 ## Rules that must always hold
 1. The best rankings contradict as few verdicts as any ranking can, and each of them is counted once.
@@ -14,7 +11,7 @@
 5. Entry order and project names never break a tie.
 6. Every verdict counts once. If one can't be understood, there's an error and no result.
 7. Sheets with the same columns, joined in any order, give the same report as one sheet that has all their verdicts.
-8. A header is never counted as a verdict, and no verdict is ever read backwards.
+8. A header, which is a row that has both headings, is never counted as a verdict. No verdict is ever read backwards from the header above it.
 9. Below the first header, two lines that were each typed as a whole row are never read as one, wherever quotes fall in them.
 10. In well-formed CSV, typing a name's quotes straight or curly never changes a count or a prize.
 11. Adding a blank row between any two rows never changes the report. The one exception is a row of several lines that's refused for the sake of rule 9.
@@ -26,9 +23,8 @@
 - With fewer than three finalists, each place has a prize by default. Asking for more prizes than places is an error.
 - In a name, a tab or a line break counts as a space. The report uses the spelling in the list of finalists, or else the one that sorts first, without its left-to-right and right-to-left marks.
 - Projects and pairs are listed in the order of their names, as if their quotes were straight. The order says nothing about merit.
-- Headings may be in any case, and the first header may have them in any order. Invisible characters, and spaces around a heading, are ignored. The first header can't have winner or loser twice, but its other headings may repeat.
+- Headings may be in any case, and the first header may have them in any order. Invisible characters, and spaces around a heading, are ignored. Headings other than winner and loser may repeat.
 - A cell is blank if it has only white space, zero-width spaces or joiners, or byte order marks. So an empty sheet can be joined anywhere. A row with any other invisible character, such as a soft hyphen or a direction mark, isn't skipped as blank.
-- Any row that has both headings is taken for a header, even if one of them is a judge's name or a note.
 - A later header with a heading past the first header's last column differs from the first, since it may be two headers that have run together.
 - A ditto mark is refused as a name even with spaces or invisible characters around it, and in the list of finalists too. Other marks, such as `''` and `〃`, are ordinary names.
 - A line ends with LF or CR LF. A CR by itself inside quotes doesn't start another.

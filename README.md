@@ -58,10 +58,13 @@ Judges' sheets can be joined end to end, in any order, with their headers left i
 
     $ cat ann.csv bo.csv cy.csv | tmp/prizes
 
+- A header is any row that has both headings, even if one of them is a judge's name or a note.
 - A later row that has the headings `winner` and `loser` in the same columns as the first header is skipped. Its case, its spacing, a byte order mark and its other cells make no difference, unless it repeats a heading past the first header's last column.
 - A row that has both headings in any other columns is refused, since the verdicts under it could be read backwards.
 - A row with only one of those words is a verdict, so a project may be called Winner or Loser. But **a project called Winner can't be compared with one called Loser**, because that row would be taken for a header. If Winner won, it's skipped with no warning.
 - A later header that's misspelled, such as `looser,winner`, is therefore a verdict too, and the rows under it may be read backwards. `--finalists` catches that.
+- The first header can't have `winner` or `loser` twice. So `winner,loser,Winner` is refused as the first header, but accepted as a later one, where its first two columns are used.
+- Every verdict has to have as many cells as the first header. So a later sheet of another width is refused at its first verdict.
 - Lines in messages are counted from the top of the whole input.
 
 ## What's proved

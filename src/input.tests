@@ -32,6 +32,12 @@ test "case, spacing, composed accents and invisible characters don't make a new 
   expect parse_contest("winner,loser\nLe Café,B\nB,{other}\n").names.size == 2
 }
 
+test "a missing space or a Turkish capital does make a new project" {
+  expect parse_contest(
+    each("winner,loser\nData Viz,DataViz\n", "winner,loser\nIşık,IŞIK\n")
+  ).names.size == 2
+}
+
 test "the spelling that's shown doesn't depend on the entry order" {
   text = each("winner,loser\natlas,B\nAtlas,B\n", "winner,loser\nAtlas,B\natlas,B\n")
   expect parse_contest(text).names == ["Atlas", "B"]
@@ -104,6 +110,11 @@ test "a later header takes none of the sixteen places" {
 test "a project may be called Winner or Loser" {
   expect verdicts_in("winner,loser\nWinner,Atlas\nwinner,loser\nAtlas,Loser\n")
     == ["Winner > Atlas", "Atlas > Loser"]
+}
+
+test "a header is a row that has both headings" {
+  expect verdicts_in("winner,loser\nWinner,Loser\nlooser,winner\nA,B\n")
+    == ["looser > winner", "A > B"]
 }
 
 test "a later header's other cells make no difference" {
