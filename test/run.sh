@@ -36,6 +36,19 @@ awk 'NR > 1 { printf "\357\273\277\"Winner\",\"Loser\"\r\n%s\r\n", $0 }' verdict
 "$PROGRAM" --prizes 4 joined.csv > joined_out
 cmp out joined_out
 
+# Blank rows of other widths change nothing, above the header or under any row.
+awk 'BEGIN { print ",,," } { print; print (NR % 2 ? "   " : " , ,,") }' verdicts.csv > spaced.csv
+"$PROGRAM" --prizes 4 spaced.csv > spaced_out
+cmp out spaced_out
+
+# Two stray quotes are refused, even with all the verdicts between them.
+sed '2s/,/,"/; $s/$/"/' verdicts.csv > stray.csv
+code=0
+"$PROGRAM" stray.csv > out 2> err || code=$?
+test "$code" = 1
+test ! -s out
+grep -qF 'line 2: a stray quote or a ditto mark may have joined rows' err
+
 # A seventeenth finalist is refused, with no report.
 echo P01,P17 >> verdicts.csv
 code=0
