@@ -1,7 +1,7 @@
 # Notes
 
 ## Open questions about the spec
-None.
+- **Should a short row that stray quotes have swallowed be caught?** Under `winner,loser,note`, the lines `Atlas,Beacon,"wow` and `Beacon,Atlas"` are one verdict with a note, since the second has too few commas to be a row. If it was meant as a verdict, it's lost with no warning, against rule 6. The rows of a narrower later sheet can be lost in the same way. Refusing this would also refuse notes that the owner wants accepted, so rule 9 takes a whole row to be a line with the first header's commas.
 
 ## Rules that must always hold
 1. The best rankings contradict as few verdicts as any ranking can, and each of them is counted once.

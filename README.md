@@ -51,7 +51,7 @@ A quoted cell may run over several lines. But two stray quotes, such as a note `
 
 - If a quote there is a stray one, remove it. If it's a ditto mark, write out what it stands for.
 - Some real notes are refused too. Under `winner,loser,note`, one is a note with `Good demo` on its first line and `quick, clear, funny` on its second. Put such a note on one line, or take out its commas.
-- A line with too few commas to be a row is taken for part of the note. So stray quotes can still swallow a verdict that was typed with cells missing.
+- A line with too few commas to be a row is taken for part of the note. So stray quotes can still swallow a verdict that was typed with cells missing, or the rows of a narrower later sheet.
 
 ## Joining sheets
 Judges' sheets can be joined end to end, in any order, with their headers left in. Each has to have the same columns, and end with a line break.
@@ -76,15 +76,16 @@ Judges' sheets can be joined end to end, in any order, with their headers left i
 - The pairs that are chosen are exactly those that the best rankings divide on most evenly, each of them once. There are none just when there's only one best ranking, so an open prize always comes with a pair.
 - Entry order and names never break a tie. The count sees only a number for each project. If the projects are numbered another way and the verdicts come in another order, each project keeps its counts, its prizes and its pairs.
 
-**The reading,** in src/input.stet. These don't cover how a row is split into cells, which columns are used, which names match, or which rows count as headers or as empty.
+**The reading,** in src/input.stet. These don't cover how a row is split into cells, which columns are used, which names match, or which rows count as headers, as empty or as joined by stray quotes.
 - A row that's accepted gives a verdict unless it's taken for a header or is empty. The winner is the project in the winner's column, and the loser is a different one, in the loser's.
+- An empty row, of any width, changes no finalist, and is refused only if it's taken for joined rows.
 - Later rows don't change which projects a verdict is between, and nor does sorting the finalists by name.
 
 **Everywhere,** each index and each sum in the program's own code is proved to be in range.
 
 ## What's only tested
 - **Putting the results into the report.** src/main.tests draws verdicts on up to six finalists, runs the command, and compares its whole output with a report that's written from a list of every ranking. src/report.tests compares some fields of eight to sixteen in the same way.
-- **The rest of the reading:** splitting the CSV, recognizing a header or an empty row, finding the columns, collecting every row's verdict, matching names and choosing their spellings, and which rows are refused. src/sheets.tests draws sheets, and checks that joined sheets give the report of one sheet, that no header is counted, that no verdict is lost or read backwards, that a bad row is refused with its line, that ditto marks are refused, and that stray quotes never join two whole rows.
+- **The rest of the reading:** splitting the CSV, recognizing a header, an empty row or joined rows, finding the columns, collecting every row's verdict, matching names and choosing their spellings, and which rows are refused. src/sheets.tests draws sheets, and checks that joined sheets give the report of one sheet, that no header is counted, that no verdict is lost or read backwards, that a bad row is refused with its line, that ditto marks are refused, that stray quotes never join two whole rows, that curly quotes change only a name's spelling, and that a blank row changes only the line numbers.
 - That the printed report is the same when the rows are reordered, and says the same when the projects are renamed.
 - The options, the messages and the exit codes.
 - That reading and printing finish. The libraries that they call keep their own checks at run time, and no proof covers running out of memory. test/run.sh runs the built program on 120,119 verdicts, and on the largest counts, where all 16! rankings are best.
