@@ -78,7 +78,7 @@ Judges' sheets can be joined end to end, in any order, with their headers left i
 
 **The reading,** in src/input.stet. These don't cover how a row is split into cells, which columns are used, which names match, or which rows count as headers, as empty or as joined by stray quotes.
 - A row that's accepted gives a verdict unless it's taken for a header or is empty. The winner is the project in the winner's column, and the loser is a different one, in the loser's.
-- An empty row, of any width, changes no finalist, and is refused only if it's taken for joined rows.
+- Once the first header is found, an empty row of any width changes no finalist, and is refused only if it's taken for joined rows. Looking past empty rows for that header is only tested.
 - Later rows don't change which projects a verdict is between, and nor does sorting the finalists by name.
 
 **Everywhere,** each index and each sum in the program's own code is proved to be in range.
