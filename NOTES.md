@@ -1,7 +1,7 @@
 # Notes
 
 ## Open questions about the spec
-- **Should a short row that stray quotes have swallowed be caught?** Under `winner,loser,note`, the lines `Atlas,Beacon,"wow` and `Beacon,Atlas"` are one verdict with a note, since the second has too few commas to be a row. If it was meant as a verdict, it's lost with no warning, against rule 6. The rows of a narrower later sheet can be lost in the same way. Refusing this would also refuse notes that the owner wants accepted, so rule 9 takes a whole row to be a line with the first header's commas.
+None.
 
 ## Rules that must always hold
 1. The best rankings contradict as few verdicts as any ranking can, and each of them is counted once.
@@ -12,9 +12,12 @@
 6. Every verdict counts once. If one can't be understood, there's an error and no result.
 7. Sheets with the same columns, joined in any order, give the same report as one sheet that has all their verdicts.
 8. A header, which is a row that has both headings, is never counted as a verdict. No verdict is ever read backwards from the header above it.
-9. Below the first header, two lines that were each typed as a whole row are never read as one, wherever quotes fall in them.
+9. Below the first header, two lines that were each typed as a whole row are never read as one, wherever quotes fall in them. A line with too few commas to be a row is part of the note.
 10. In well-formed CSV, typing a name's quotes straight or curly never changes a count or a prize.
 11. Adding a blank row between any two rows never changes the report. The one exception is a row of several lines that's refused for the sake of rule 9.
+12. With `--next`, some comparison is listed exactly when some prize is open.
+13. What a win is said to settle is exactly what the report newly settles once that verdict is added.
+14. A settled prize stays settled, for the same project, after any further verdicts on these finalists that are fewer than its margin.
 
 ## Other rules
 - The most evenly divided pair is chosen from all pairs, even those with no bearing on a prize. If several tie, all of them are named.
@@ -31,3 +34,7 @@
 - Stray quotes that don't pair up into well-formed CSV get the message for malformed CSV. It gives the line of the quote that's out of place, which may be below the one where the row begins.
 - These are errors: text that isn't UTF-8, malformed CSV, a blank name, a name with a control character (which includes one that overrides, embeds or isolates the direction of text), a project that beats itself, a seventeenth finalist, a finalist listed twice, and having no finalists at all.
 - A header with no verdicts is accepted if there's a list of finalists. Every ranking is then best.
+- `--next` prints the whole report, and then the comparisons and the margins, for the prizes that `--prizes` sets. With sixteen finalists it answers within two seconds.
+- A project's stake against a rival is the number of best rankings in which it holds a prize and is above that rival. A pair is listed if both stakes are above zero. Pairs are ranked by their smaller stake, and those that tie share a rank.
+- A settled prize's margin is how many more verdicts than a best ranking the best of the rankings that give it to another project contradict. Its challengers are all who hold the place in those.
+- A project called Winner and one called Loser are listed as a comparison like any other pair, for the sake of rule 12. By rule 8, a verdict between them can't be added until one is renamed.
