@@ -34,6 +34,10 @@ pub fn best_rankings(size: Int, verdicts: Verdicts) -> List<List<Int>> {
   rankings.filter(ranking => contradicted(ranking, verdicts) == fewest)
 }
 
+pub fn stake(best: [List<Int>], prizes: Int, project: Int, rival: Int) -> Int {
+  best.count(ranking => place_of(ranking, project) < min(prizes, place_of(ranking, rival)))
+}
+
 // Turns generated numbers into verdicts between different projects.
 pub fn verdicts_among(size: Int, draws: [(u8, u8)]) -> Verdicts {
   draws.map(((a, b)) => (Int(a) % size, Int(b) % size)).filter(((a, b)) => a != b)

@@ -62,6 +62,17 @@ pub fn summarize(judging: Judging) -> Summary {
     meaning.places_add_up(winners, judging.size, project, result.places[project][..judging.size])
   }
 
+  count_top_places(judging, judging.size)
+}
+
+// `result[p][q]` is p's stake against q: how many best rankings give p a prize, and have it
+// somewhere above q.
+pub fn count_stakes(judging: Judging, prize_count: FinalistCount) -> Counts {
+  count_top_places(judging, prize_count).above
+}
+
+// Sums up the best rankings, but counts for a project only those that have it in the top places.
+fn count_top_places(judging: Judging, place_count: FinalistCount) -> Summary {
   best = best_by_subset(judging)
   openings = openings_by_subset(judging, best)
   overall = best[everyone(judging.size)]
@@ -87,6 +98,7 @@ pub fn summarize(judging: Judging) -> Summary {
             + openings[subset] * decided(judging.verdicts, best, subset, leader, question)
       }
 
+      if judging.size - size_of(subset) >= place_count { continue }
       if not can_lead(judging, best, subset, leader) { continue }
       proof partial_sums_fit(judging.verdicts, best, openings, subset, leader)
       proof share_fits(judging.verdicts, best, openings, subset, leader)

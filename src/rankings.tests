@@ -3,8 +3,12 @@ import ./model
 
 type SmallField = Int where 1 <= it <= 6
 
+fn judging_of(size: Int, verdicts: model.Verdicts) -> Judging {
+  Judging(size, verdicts.map(((winner, loser)) => Verdict { winner, loser }))
+}
+
 fn summary_of(size: Int, verdicts: model.Verdicts) -> Summary {
-  summarize(Judging(size, verdicts.map(((winner, loser)) => Verdict { winner, loser })))
+  summarize(judging_of(size, verdicts))
 }
 
 fn expect_matches_model(size: Int, verdicts: model.Verdicts) {
@@ -58,4 +62,22 @@ test "a cycle of sixteen can be broken at any one verdict" {
   expect summary.rankings == 16
   expect summary.places == [[1; 16]; 16]
   expect summary.above[0][1] == 15 and summary.above[0][8] == 8
+}
+
+test "the stakes match a list of every ranking" (size: SmallField, draws: List<(u8, u8)>) {
+  verdicts = model.verdicts_among(size, draws)
+  best = model.best_rankings(size, verdicts)
+  for prizes in 1..=size {
+    stakes = count_stakes(judging_of(size, verdicts), prizes)
+    for project in 0..size {
+      for rival in 0..size {
+        expect stakes[project][rival] == model.stake(best, prizes, project, rival)
+      }
+    }
+  }
+}
+
+test "with no verdicts on sixteen, a stake counts each prize and each place below it" {
+  orders_of_the_others = 87_178_291_200  // 14!
+  expect count_stakes(judging_of(16, []), 3)[15][0] == (15 + 14 + 13) * orders_of_the_others
 }
