@@ -16,10 +16,14 @@ data Options {
   verdicts: cli.File?,   // CSV with the columns winner and loser (default: standard input)
   prizes: PrizeCount?,   // how many of the top places win a prize, 3 by default
   finalists: cli.File?,  // one name on each line (default: those that the verdicts name)
+  next: Bool,            // also list the comparisons to make next, and the settled prizes' margins
 }
 
 Options is cli.Cli {
-  verdicts as "VERDICTS", prizes as "-p --prizes N", finalists as "-f --finalists FILE"
+  verdicts as "VERDICTS",
+  prizes as "-p --prizes N",
+  finalists as "-f --finalists FILE",
+  next as "-n --next"
 }
 
 // The ways that a run can fail. Each one holds the message for the user.
@@ -67,7 +71,7 @@ fn run(options: Options) {
     fail Failure.bad_usage("--prizes is {prizes}, but there are only {finalists} places")
   }
 
-  io.write_stdout(report.render(contest, prizes)) catch e {
+  io.write_stdout(report.render(contest, prizes, with_advice: options.next)) catch e {
     fail Failure.write_failed("the report is incomplete: {e}")
   }
 }

@@ -1,6 +1,7 @@
 // These tests run the real main on a simulated machine.
 import server/scenarios { CommandResult, run_command, start_command, write_file }
 import ./model
+import ./model_advice { Field }
 import ./model_report { expected_report }
 
 const chain = "winner,loser\nA,B\nB,C\nC,D\n"
@@ -241,6 +242,26 @@ test "blank rows of any width are skipped" with scenarios {
   })
 }
 
+test "the help lists --next" with scenarios {
+  with_tool(() => {
+    expect run_command("--help").stdout.contains("  -n, --next  ")
+  })
+}
+
+test "--next has the same errors and exit codes" with scenarios {
+  with_tool(() => {
+    expect run_command("--next", input: "winner,loser\nAtlas,Beacon\nCinder,cinder\n")
+      == refusal(1, "standard input: line 3: \"Cinder\" is both the winner and the loser")
+    for command in ["", "x", "chain.csv -p 5", "chain.csv -p 0"] {
+      expect run_command("-n {command}") == run_command(command)
+    }
+
+    process = start_command("-n chain.csv")
+    process.close_output()
+    expect process.wait_for_exit(1m) == 3
+  })
+}
+
 // These are in the order of their names, which isn't the order of their bytes.
 table Entrant | usual: Str   | shouted: Str {
   atlas       | "atlas"      | "ATLAS"
@@ -302,6 +323,7 @@ test "the report is the one that a list of every ranking gives" (
   prizes = if prize_draw is some(draw) { Int(draw) % names.size + 1 } else { min(3, names.size) }
   stdout =
     expected_report(names, listed, verdicts, model.best_rankings(names.size, verdicts), prizes)
+  advice = Field { names, listed, verdicts, prizes }.expected_advice()
 
   lines = rows.map(((winner, loser)) => "\"{loser.text()}\",Ann,\"{winner.text()}\"\n")
   var command = "verdicts.csv"
@@ -311,5 +333,6 @@ test "the report is the one that a list of every ranking gives" (
     write_file("verdicts.csv", "loser,judge,winner\n{lines.join("")}")
     write_file("finalists.txt", finalists.map(typed => typed.text()).join("\n"))
     expect run_command(command) == CommandResult { stdout }
+    expect run_command("{command} --next") == CommandResult { stdout: stdout + advice }
   })
 }

@@ -54,7 +54,7 @@ pub fn most_even_pairs(summary: Summary) -> List<Pair> {
 
 pub spec fn is_pair(pair: Pair, size: Int) -> Bool { pair.first < pair.second < size }
 
-fn all_pairs(size: FinalistCount) -> List<Pair> {
+pub fn all_pairs(size: FinalistCount) -> List<Pair> {
   claim every pair: Pair { result.has(pair) == is_pair(pair, size) }
   claim result.all_distinct(pair => pair)
 

@@ -1,20 +1,22 @@
 // Puts the results into words for the organizers.
 import unicode
+import ./advice
 import ./input { Contest }
-import ./prizes
+import ./prizes { Pair }
 import ./rankings { Summary }
 
-pub fn render(contest: Contest, prize_count: Int) -> Text {
+pub fn render(contest: Contest, prize_count: Int, with_advice: Bool = false) -> Text {
   require 1 <= prize_count <= contest.names.size
 
   summary = rankings.summarize(contest.judging)
-  sections: List<Text> = [
+  var sections: List<Text> = [
     overview(contest, summary),
     place_table(contest.names, summary),
     prize_list(contest.names, summary, prize_count),
     pair_list(contest.names, summary),
   ]
 
+  if with_advice { sections.push(comparison_list(contest, prize_count)) }
   sections.join("\n")
 }
 
@@ -93,6 +95,27 @@ fn pair_list(names: [Text], summary: Summary) -> Text {
     above = summary.above[pair.first][pair.second].with_commas()
     below = summary.above[pair.second][pair.first].with_commas()
     text.add("{names[pair.first]} is above {names[pair.second]} in {above} and below in {below}\n")
+  }
+
+  text
+}
+
+fn comparison_list(contest: Contest, prize_count: Int) -> Text {
+  require 1 <= prize_count <= contest.names.size
+
+  names = contest.names
+  stakes = rankings.count_stakes(contest.judging, prize_count)
+  comparisons = advice.comparisons(stakes, names.size)
+  if comparisons.is_empty() {
+    return "No comparison is needed, since every prize is settled.\n"
+  }
+
+  var text = "Comparisons that bear on an open prize\n"
+  for comparison in comparisons {
+    Pair { first, second } = comparison.pair
+    first_stake = "{names[first]} ({stakes[first][second].with_commas()})"
+    second_stake = "{names[second]} ({stakes[second][first].with_commas()})"
+    text.add("{comparison.rank}. {first_stake} or {second_stake}\n")
   }
 
   text

@@ -1,0 +1,38 @@
+// What `--next` adds to the report, written from the ticket's words. Like the model, it calls none
+// of the program's code.
+import ./model
+
+// `names` has each project's name, by its number, and `listed` has them in the report's order.
+pub data Field { names: List<Text>, listed: List<Text>, verdicts: model.Verdicts, prizes: Int }
+
+fn Field.projects(self) -> List<Int> { @listed.filter_map(name => @names.find(name)).map(Int) }
+
+fn Field.comparison_lines(self) -> List<Text> {
+  best = model.best_rankings(@names.size, @verdicts)
+  projects = @projects()
+  var pairs = List<(Int, List<Text>)>()
+  for at, first in projects {
+    for second in projects[at + 1..] {
+      ahead = model.stake(best, @prizes, first, second)
+      behind = model.stake(best, @prizes, second, first)
+      if ahead == 0 or behind == 0 { continue }
+      line = "{@names[first]} ({ahead.with_commas()}) or {@names[second]} ({behind.with_commas()})"
+      pairs.push((min(ahead, behind), [line]))
+    }
+  }
+
+  if pairs.is_empty() {
+    return ["No comparison is needed, since every prize is settled."]
+  }
+
+  var lines: List<Text> = ["Comparisons that bear on an open prize"], rank = 1
+  for level in reverse 1..=best.size {
+    tied = pairs.filter(((smaller, _)) => smaller == level)
+    for (_, entry) in tied { lines += ["{rank}. {entry[0]}"] + entry[1..] }
+    rank += tied.size
+  }
+
+  lines
+}
+
+pub fn Field.expected_advice(self) -> Text { "\n{@comparison_lines().join("\n")}\n" }
