@@ -56,6 +56,16 @@ pub fn Judging.losses(self, project: Project, rivals: Subset) -> Int {
   total
 }
 
+// Counts the verdicts that are contradicted by ranking all of `group` above all of `rivals`.
+pub fn Judging.group_losses(self, group: Subset, rivals: Subset) -> Int {
+  var total = 0
+  for project in 0..max_finalists {
+    if has(group, project) { total += @losses(project, rivals) }
+  }
+
+  total
+}
+
 test "a repeated verdict counts each time, and an opposite one doesn't cancel it" {
   lost = Verdict { winner: 1, loser: 0 }
   judging = Judging(3, [lost, Verdict { winner: 0, loser: 1 }, lost])

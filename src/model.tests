@@ -4,7 +4,7 @@
 // Pairs of a winner and a loser.
 pub type Verdicts = List<(Int, Int)>
 
-fn all_rankings(size: Int) -> List<List<Int>> {
+pub fn all_rankings(size: Int) -> List<List<Int>> {
   if size == 0 { return [[]] }
 
   var rankings = List<List<Int>>()
@@ -28,7 +28,10 @@ pub fn contradicted(ranking: [Int], verdicts: Verdicts) -> Int {
 }
 
 pub fn best_rankings(size: Int, verdicts: Verdicts) -> List<List<Int>> {
-  rankings = all_rankings(size)
+  best_among(all_rankings(size), verdicts)
+}
+
+pub fn best_among(rankings: [List<Int>], verdicts: Verdicts) -> List<List<Int>> {
   fewest = rankings.map(ranking => contradicted(ranking, verdicts)).min()
     else panic("there's always a ranking")
   rankings.filter(ranking => contradicted(ranking, verdicts) == fewest)

@@ -1,12 +1,14 @@
 // Counts the best rankings, which are those that contradict the fewest verdicts, without listing
 // them. Sixteen finalists have about 21 trillion rankings, but only 65,536 subsets.
-part proofs/recurrence, proofs/counts, proofs/bounds
+part placings, proofs/recurrence, proofs/counts, proofs/bounds
 
 import ./judging { Judging, Verdict, losses_to }
 import ./meaning {
   all_rankings, contradictions, is_above, is_member, is_ranking, led_by_first, with_leader,
 }
-import ./subsets { FinalistCount, Project, Subset, everyone, has, max_finalists, size_of, without }
+import ./subsets {
+  FinalistCount, Project, Subset, everyone, has, max_finalists, others, size_of, without,
+}
 
 // A number of rankings for each project, and then for each place or each other project.
 pub type Counts = [[Int; max_finalists]; max_finalists]

@@ -81,3 +81,22 @@ test "with no verdicts on sixteen, a stake counts each prize and each place belo
   orders_of_the_others = 87_178_291_200  // 14!
   expect count_stakes(judging_of(16, []), 3)[15][0] == (15 + 14 + 13) * orders_of_the_others
 }
+
+test "the placings match a list of every ranking" (size: SmallField, draws: List<(u8, u8)>) {
+  verdicts = model.verdicts_among(size, draws)
+  everything = model.all_rankings(size)
+  for place, row in placings(judging_of(size, verdicts), size) {
+    expect row.size == size
+    for project, placing in row {
+      best = model.best_among(everything.filter(ranking => ranking[place] == project), verdicts)
+      expect placing.contradicted == model.contradicted(best[0], verdicts)
+    }
+  }
+}
+
+test "moving a project along a chain of sixteen breaks the chain once" {
+  chain = List.filled_by(15, project => (project, project + 1))
+  for place, row in placings(judging_of(16, chain), 16) {
+    for project, placing in row { expect placing.contradicted == Int(project != place) }
+  }
+}

@@ -28,6 +28,9 @@ pub fn without(subset: Subset, project: Project) -> Subset {
   subset & ~(1 << project)
 }
 
+// Returns those of the first `size` projects that aren't in the subset.
+pub fn others(subset: Subset, size: FinalistCount) -> Subset { everyone(size) & ~subset }
+
 pub fn size_of(subset: Subset) -> Int { u16(subset).count_ones() }
 
 pub proof fn only_zero_is_empty(subset: Subset) {
@@ -47,4 +50,5 @@ pub proof fn removing_subtracts(subset: Subset, project: Project) {
 expect everyone(0) == 0 and everyone(16) == 0xffff
 expect has(0b101, 2) and not has(0b101, 1)
 expect without(0b101, 2) == 0b001 and without(0b101, 1) == 0b101
+expect others(0b0110, 5) == 0b11001
 expect size_of(0b1101) == 3
