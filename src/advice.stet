@@ -1,10 +1,16 @@
-// Decides where to send the judges next.
+// Decides where to send the judges next, and how safe the settled prizes are.
 import ./prizes { Pair }
-import ./rankings { Counts }
-import ./subsets { FinalistCount }
+import ./rankings { Counts, Placing, Summary }
+import ./subsets { FinalistCount, Project }
 
 // A pair that bears on an open prize. Ranks start at 1.
 pub data Comparison { rank: Int, pair: Pair }
+
+// The closest case for giving a settled prize to another project.
+pub data Challenge {
+  margin: Int,                 // how many more verdicts it contradicts than a best ranking
+  challengers: List<Project>,  // who could have the prize at that cost, in order
+}
 
 pub fn smaller_stake(stakes: Counts, pair: Pair) -> Int {
   min(stakes[pair.first][pair.second], stakes[pair.second][pair.first])
@@ -20,4 +26,17 @@ pub fn comparisons(stakes: Counts, size: FinalistCount) -> List<Comparison> {
       Comparison { rank: higher + 1, pair }
     })
     .sorted_by(comparison => (comparison.rank, comparison.pair.first, comparison.pair.second))
+}
+
+// `placings` has each project's placing for the prize. Returns none if the holder is unopposed.
+pub fn challenge(summary: Summary, placings: [Placing], holder: Project) -> Challenge? {
+  require placings.size == summary.size
+
+  rivals = subsets.projects(summary.size).filter(project => project != holder)
+  closest = try rivals.min_by(rival => placings[rival].contradicted)
+  fewest = placings[closest].contradicted
+  Challenge {
+    margin: fewest - summary.contradicted,
+    challengers: rivals.filter(rival => placings[rival].contradicted == fewest),
+  }
 }

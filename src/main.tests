@@ -242,6 +242,13 @@ test "blank rows of any width are skipped" with scenarios {
   })
 }
 
+test "a margin has commas" with scenarios {
+  with_tool(() => {
+    expect run_command("-n -p 1", input: "winner,loser\nB,A\n{"A,B\n".repeat(1235)}").stdout
+      .ends_with("\n1st: A, margin 1,234, challenged by B\n")
+  })
+}
+
 test "the help lists --next" with scenarios {
   with_tool(() => {
     expect run_command("--help").stdout.contains("  -n, --next  ")

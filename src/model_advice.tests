@@ -1,6 +1,7 @@
 // What `--next` adds to the report, written from the ticket's words. Like the model, it calls none
 // of the program's code.
 import ./model
+import ./model_report { ordinals }
 
 // `names` has each project's name, by its number, and `listed` has them in the report's order.
 pub data Field { names: List<Text>, listed: List<Text>, verdicts: model.Verdicts, prizes: Int }
@@ -35,4 +36,31 @@ fn Field.comparison_lines(self) -> List<Text> {
   lines
 }
 
-pub fn Field.expected_advice(self) -> Text { "\n{@comparison_lines().join("\n")}\n" }
+fn holder(best: [List<Int>], place: Int) -> Int? {
+  if best.all(ranking => ranking[place] == best[0][place]) { best[0][place] } else { none }
+}
+
+fn Field.margin_lines(self) -> List<Text> {
+  best = model.best_rankings(@names.size, @verdicts)
+  var lines = List<Text>()
+  for place in 0..@prizes {
+    project = holder(best, place) else continue
+    prize = "{ordinals[place]}: {@names[project]}"
+    if @names.size == 1 {
+      lines.push("{prize}, unopposed")
+      continue
+    }
+
+    upsets = model.all_rankings(@names.size).filter(ranking => ranking[place] != project)
+    closest = model.best_among(upsets, @verdicts)
+    margin = model.contradicted(closest[0], @verdicts) - model.contradicted(best[0], @verdicts)
+    challengers = @listed.filter(name => closest.any(ranking => @names[ranking[place]] == name))
+    lines.push("{prize}, margin {margin.with_commas()}, challenged by {challengers.join(" or ")}")
+  }
+
+  if lines.is_empty() { lines } else { ["", "Margins of the settled prizes"] + lines }
+}
+
+pub fn Field.expected_advice(self) -> Text {
+  "\n{(@comparison_lines() + @margin_lines()).join("\n")}\n"
+}

@@ -4,7 +4,7 @@ import ./model
 
 type Ranking = List<Text>
 
-const ordinals: List<Text> = [
+pub const ordinals: List<Text> = [
   "1st", "2nd", "3rd", "4th", "5th", "6th", "7th", "8th", "9th", "10th", "11th", "12th", "13th",
   "14th", "15th", "16th",
 ]

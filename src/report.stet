@@ -3,7 +3,7 @@ import unicode
 import ./advice
 import ./input { Contest }
 import ./prizes { Pair }
-import ./rankings { Summary }
+import ./rankings { Placing, Summary }
 
 pub fn render(contest: Contest, prize_count: Int, with_advice: Bool = false) -> Text {
   require 1 <= prize_count <= contest.names.size
@@ -16,7 +16,12 @@ pub fn render(contest: Contest, prize_count: Int, with_advice: Bool = false) -> 
     pair_list(contest.names, summary),
   ]
 
-  if with_advice { sections.push(comparison_list(contest, prize_count)) }
+  if with_advice {
+    placings = rankings.placings(contest.judging, prize_count)
+    sections.push(comparison_list(contest, prize_count))
+    if margin_list(contest.names, summary, placings) is some(margins) { sections.push(margins) }
+  }
+
   sections.join("\n")
 }
 
@@ -119,4 +124,23 @@ fn comparison_list(contest: Contest, prize_count: Int) -> Text {
   }
 
   text
+}
+
+// `placings` has a row for each prize. Returns none if no prize is settled.
+fn margin_list(names: [Text], summary: Summary, placings: [List<Placing>]) -> Text? {
+  var lines = ""
+  for place, row in placings {
+    :settled(holder) = prizes.decide(summary, place) else continue
+    safety = match advice.challenge(summary, row, holder) {
+      some(challenge) => {
+        challengers = challenge.challengers.map(project => names[project]).join(" or ")
+        "margin {challenge.margin.with_commas()}, challenged by {challengers}"
+      }
+      none => "unopposed"
+    }
+
+    lines.add("{ordinal(place)}: {names[holder]}, {safety}\n")
+  }
+
+  if lines.is_empty() { none } else { "Margins of the settled prizes\n" + lines }
 }

@@ -15,6 +15,10 @@ pub fn everyone(size: FinalistCount) -> Subset {
   (1 << size) - 1
 }
 
+pub fn projects(size: FinalistCount) -> List<Project> {
+  List.filled_by(size, project => Project(project))
+}
+
 pub fn has(subset: Subset, project: Project) -> Bool { (subset >> project) & 1 == 1 }
 
 pub fn without(subset: Subset, project: Project) -> Subset {
