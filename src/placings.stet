@@ -9,6 +9,7 @@ part of rankings
 // The best of the rankings that put one project in one place.
 pub data Placing {
   contradicted: Int,  // how many verdicts each of them contradicts
+  orders: Orders,     // who is above whom, in at least one of them
 }
 
 // `result[k][p]` is for project p in place k.
@@ -16,14 +17,21 @@ pub fn placings(judging: Judging, place_count: FinalistCount) -> List<List<Placi
   require place_count <= judging.size
 
   best = best_by_subset(judging)
+  orders = orders_by_subset(judging, best)
   List.filled_by(place_count, place => {
-    List.filled_by(judging.size, project => placing_of(judging, best, project, place))
+    List.filled_by(judging.size, project => placing_of(judging, best, orders, project, place))
   })
 }
 
-fn placing_of(judging: Judging, best: [Best], project: Project, place: Int) -> Placing {
+fn placing_of(
+  judging: Judging,
+  best: [Best],
+  orders: [Orders],
+  project: Project,
+  place: Int,
+) -> Placing {
   // No ranking can contradict more verdicts than there are.
-  var placing = Placing { contradicted: judging.verdicts.size }
+  var placing = Placing { contradicted: judging.verdicts.size, orders: Orders() }
   for top in 0..best.size {
     if size_of(top) != place or has(top, project) { continue }
     bottom = others(top, judging.size)
@@ -32,8 +40,35 @@ fn placing_of(judging: Judging, best: [Best], project: Project, place: Int) -> P
       + judging.group_losses(top, bottom)
       + judging.losses(project, rest)
       + best[rest].contradicted
-    if contradicted < placing.contradicted { placing = Placing { contradicted } }
+    if contradicted < placing.contradicted { placing = Placing { contradicted, orders: Orders() } }
+    if contradicted == placing.contradicted {
+      placing.orders.add_all(orders[top])
+      placing.orders.put_group_above(top, bottom)
+      placing.orders.put_above(project, rest)
+      placing.orders.add_all(orders[rest])
+    }
   }
 
   placing
+}
+
+// For each subset, finds who is above whom in at least one of its best rankings.
+fn orders_by_subset(judging: Judging, best: [Best]) -> List<Orders> {
+  var orders = List<Orders>()
+  for subset in 0..best.size { orders.push(orders_of(judging, best, orders, subset)) }
+
+  orders
+}
+
+// `smaller` has the answer for each subset before this one.
+fn orders_of(judging: Judging, best: [Best], smaller: [Orders], subset: Subset) -> Orders {
+  var orders = Orders()
+  for leader in 0..max_finalists {
+    if not can_lead(judging, best, subset, leader) { continue }
+    rest = without(subset, leader)
+    orders.put_above(leader, rest)
+    orders.add_all(smaller[rest])
+  }
+
+  orders
 }

@@ -6,6 +6,7 @@ import ./judging { Judging, Verdict, losses_to }
 import ./meaning {
   all_rankings, contradictions, is_above, is_member, is_ranking, led_by_first, with_leader,
 }
+import ./orders { Orders }
 import ./subsets {
   FinalistCount, Project, Subset, everyone, has, max_finalists, others, size_of, without,
 }

@@ -90,6 +90,12 @@ test "the placings match a list of every ranking" (size: SmallField, draws: List
     for project, placing in row {
       best = model.best_among(everything.filter(ranking => ranking[place] == project), verdicts)
       expect placing.contradicted == model.contradicted(best[0], verdicts)
+      for higher in 0..size {
+        for lower in 0..size {
+          expect placing.orders.allows(higher, lower)
+            == best.any(ranking => model.place_of(ranking, higher) < model.place_of(ranking, lower))
+        }
+      }
     }
   }
 }
