@@ -1,4 +1,5 @@
 // Decides where to send the judges next, and how safe the settled prizes are.
+import ./judging { Verdict }
 import ./prizes { Pair }
 import ./rankings { Counts, Placing, Summary }
 import ./subsets { FinalistCount, Project }
@@ -26,6 +27,23 @@ pub fn comparisons(stakes: Counts, size: FinalistCount) -> List<Comparison> {
       Comparison { rank: higher + 1, pair }
     })
     .sorted_by(comparison => (comparison.rank, comparison.pair.first, comparison.pair.second))
+}
+
+// Returns who would get a prize that's open now, if one more verdict would settle it. `placings`
+// has each project's placing for the prize.
+//
+// Some best ranking has to agree with the verdict, as it does for either winner of a comparison.
+// Then those that agree stay best, and no other ranking catches up, so nothing is counted again.
+pub fn settled_by(summary: Summary, placings: [Placing], place: Int, verdict: Verdict) -> Project? {
+  require 0 <= place < summary.size == placings.size
+
+  if prizes.decide(summary, place) != :open { return none }
+  holders = subsets.projects(summary.size).filter(project => {
+    placings[project].contradicted == summary.contradicted
+      and placings[project].orders.allows(verdict.winner, verdict.loser)
+  })
+
+  if holders is [holder] { holder } else { none }
 }
 
 // `placings` has each project's placing for the prize. Returns none if the holder is unopposed.

@@ -10,6 +10,34 @@ fn judging_of(size: Int, verdicts: model.Verdicts) -> Judging {
   Judging(size, verdicts.map(((winner, loser)) => Verdict { winner, loser }))
 }
 
+// Checks the comparisons and both of their results, with a prize for each of the top places.
+fn expect_advice_comes_true(size: Int, verdicts: model.Verdicts, prize_count: Int) {
+  judging = judging_of(size, verdicts)
+  summary = rankings.summarize(judging)
+  placings = rankings.placings(judging, prize_count)
+  listed = comparisons(rankings.count_stakes(judging, prize_count), size)
+  is_open = List.filled_by(prize_count, place => decide(summary, place) == :open)
+  expect listed.is_empty() == not is_open.has(true)
+  for comparison in listed {
+    Pair { first, second } = comparison.pair
+    for (winner, loser) in [(first, second), (second, first)] {
+      later = rankings.summarize(judging_of(size, verdicts + [(Int(winner), Int(loser))]))
+      for place, row in placings {
+        expect settled_by(summary, row, place, Verdict { winner, loser })
+          == if is_open[place] and decide(later, place) is :settled(holder) { holder } else { none }
+      }
+    }
+  }
+}
+
+test "a win settles what it's said to" (size: Field, draws: List<(u8, u8)>, prize_draw: u8) {
+  expect_advice_comes_true(size, model.verdicts_among(size, draws), Int(prize_draw) % size + 1)
+}
+
+test "a win anywhere in a cycle of twelve settles what it's said to" {
+  expect_advice_comes_true(12, List.filled_by(12, project => (project, (project + 1) % 12)), 12)
+}
+
 test "a settled prize outlasts fewer verdicts than its margin" (
   size: Field,
   draws: List<(u8, u8)>,

@@ -8,6 +8,24 @@ pub data Field { names: List<Text>, listed: List<Text>, verdicts: model.Verdicts
 
 fn Field.projects(self) -> List<Int> { @listed.filter_map(name => @names.find(name)).map(Int) }
 
+fn holder(best: [List<Int>], place: Int) -> Int? {
+  if best.all(ranking => ranking[place] == best[0][place]) { best[0][place] } else { none }
+}
+
+// Adds the verdict, and lists the rankings again.
+fn Field.win_lines(self, best: [List<Int>], winner: Int, loser: Int) -> List<Text> {
+  later = model.best_rankings(@names.size, @verdicts + [(winner, loser)])
+  var awards = List<Text>()
+  for place in 0..@prizes {
+    if holder(best, place) is none and holder(later, place) is some(project) {
+      awards.push("{ordinals[place]} for {@names[project]}")
+    }
+  }
+
+  if awards.is_empty() { return [] }
+  ["    A win for {@names[winner]} settles {awards.join(", ")}"]
+}
+
 fn Field.comparison_lines(self) -> List<Text> {
   best = model.best_rankings(@names.size, @verdicts)
   projects = @projects()
@@ -18,7 +36,8 @@ fn Field.comparison_lines(self) -> List<Text> {
       behind = model.stake(best, @prizes, second, first)
       if ahead == 0 or behind == 0 { continue }
       line = "{@names[first]} ({ahead.with_commas()}) or {@names[second]} ({behind.with_commas()})"
-      pairs.push((min(ahead, behind), [line]))
+      wins = @win_lines(best, first, second) + @win_lines(best, second, first)
+      pairs.push((min(ahead, behind), [line] + wins))
     }
   }
 
@@ -34,10 +53,6 @@ fn Field.comparison_lines(self) -> List<Text> {
   }
 
   lines
-}
-
-fn holder(best: [List<Int>], place: Int) -> Int? {
-  if best.all(ranking => ranking[place] == best[0][place]) { best[0][place] } else { none }
 }
 
 fn Field.margin_lines(self) -> List<Text> {

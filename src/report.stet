@@ -2,8 +2,9 @@
 import unicode
 import ./advice
 import ./input { Contest }
+import ./judging { Verdict }
 import ./prizes { Pair }
-import ./rankings { Placing, Summary }
+import ./rankings { Counts, Placing, Summary }
 
 pub fn render(contest: Contest, prize_count: Int, with_advice: Bool = false) -> Text {
   require 1 <= prize_count <= contest.names.size
@@ -18,7 +19,8 @@ pub fn render(contest: Contest, prize_count: Int, with_advice: Bool = false) -> 
 
   if with_advice {
     placings = rankings.placings(contest.judging, prize_count)
-    sections.push(comparison_list(contest, prize_count))
+    stakes = rankings.count_stakes(contest.judging, prize_count)
+    sections.push(comparison_list(contest.names, summary, stakes, placings))
     if margin_list(contest.names, summary, placings) is some(margins) { sections.push(margins) }
   }
 
@@ -105,12 +107,16 @@ fn pair_list(names: [Text], summary: Summary) -> Text {
   text
 }
 
-fn comparison_list(contest: Contest, prize_count: Int) -> Text {
-  require 1 <= prize_count <= contest.names.size
+// Here and below, `placings` has a row for each prize.
+fn comparison_list(
+  names: [Text],
+  summary: Summary,
+  stakes: Counts,
+  placings: [List<Placing>],
+) -> Text {
+  require names.size == summary.size
 
-  names = contest.names
-  stakes = rankings.count_stakes(contest.judging, prize_count)
-  comparisons = advice.comparisons(stakes, names.size)
+  comparisons = advice.comparisons(stakes, summary.size)
   if comparisons.is_empty() {
     return "No comparison is needed, since every prize is settled.\n"
   }
@@ -121,12 +127,27 @@ fn comparison_list(contest: Contest, prize_count: Int) -> Text {
     first_stake = "{names[first]} ({stakes[first][second].with_commas()})"
     second_stake = "{names[second]} ({stakes[second][first].with_commas()})"
     text.add("{comparison.rank}. {first_stake} or {second_stake}\n")
+    text.add(win_line(names, summary, placings, Verdict { winner: first, loser: second }))
+    text.add(win_line(names, summary, placings, Verdict { winner: second, loser: first }))
   }
 
   text
 }
 
-// `placings` has a row for each prize. Returns none if no prize is settled.
+// Returns no text if the win would settle nothing.
+fn win_line(names: [Text], summary: Summary, placings: [List<Placing>], win: Verdict) -> Text {
+  var awards = List<Text>()
+  for place, row in placings {
+    if advice.settled_by(summary, row, place, win) is some(holder) {
+      awards.push("{ordinal(place)} for {names[holder]}")
+    }
+  }
+
+  if awards.is_empty() { return "" }
+  "    A win for {names[win.winner]} settles {awards.join(", ")}\n"
+}
+
+// Returns none if no prize is settled.
 fn margin_list(names: [Text], summary: Summary, placings: [List<Placing>]) -> Text? {
   var lines = ""
   for place, row in placings {
