@@ -215,6 +215,13 @@ test "a note may have several lines, unless two of them could be rows" with scen
   })
 }
 
+test "a line with too few commas to be a row is part of the note" with scenarios {
+  with_tool(() => {
+    expect run_command("", input: "winner,loser,note\nAtlas,Beacon,\"wow\nBeacon,Atlas\"\n")
+      == run_command("", input: "winner,loser\nAtlas,Beacon\n")
+  })
+}
+
 test "a spreadsheet's ditto mark gets a message and no report" with scenarios {
   ditto = "a project's name is only a ditto mark: write out the name that it stands for"
   sheet = "judge,winner,loser\nAnn,Atlas,Beacon\nAnn,\"\"\"\",Cinder\nAnn,\"\"\"\",Drift\n"
@@ -239,6 +246,137 @@ test "blank rows of any width are skipped" with scenarios {
   with_tool(() => {
     expect run_command("", input: ",,,\nwinner,loser\nAtlas,Beacon\n   \nBeacon,Cinder\n , ,,\n")
       == report_on(["Atlas", "Beacon", "Cinder"], [(0, 1), (1, 2)])
+  })
+}
+
+// Expects `--next` to print the usual report, a blank line and then `advice`.
+fn expect_advice(options: Str, sheet: Str, advice: Str) {
+  stdout = "{run_command(options, input: sheet).stdout}\n{advice}"
+  expect run_command("--next {options}", input: sheet) == CommandResult { stdout }
+  expect run_command("{options} -n", input: sheet) == CommandResult { stdout }
+}
+
+test "tied pairs share a rank, and a win can settle a third project's prize" with scenarios {
+  sheet = "winner,loser\nAtlas,Beacon\nAtlas,Cinder\nDrift,Cinder\n"
+  with_tool(() => {
+    expect_advice("", sheet, """
+      Comparisons that bear on an open prize
+      1. Atlas (3) or Drift (2)
+          A win for Atlas settles 1st for Atlas
+          A win for Drift settles 1st for Drift, 2nd for Atlas
+      1. Beacon (3) or Cinder (2)
+          A win for Cinder settles 3rd for Cinder
+      3. Beacon (1) or Drift (4)
+          A win for Beacon settles 1st for Atlas, 2nd for Beacon, 3rd for Drift
+
+      """)
+  })
+}
+
+test "a pair that can win nothing isn't listed, however evenly it divides" with scenarios {
+  sheet = """
+    winner,loser
+    Atlas,Cinder
+    Beacon,Cinder
+    Beacon,Drift
+    Drift,Cinder
+    Cinder,Echo
+    Cinder,Flint
+
+    """
+  with_tool(() => {
+    expect_advice("--prizes 1", sheet, """
+      Comparisons that bear on an open prize
+      1. Atlas (2) or Beacon (4)
+          A win for Atlas settles 1st for Atlas
+          A win for Beacon settles 1st for Beacon
+
+      """)
+  })
+}
+
+test "when every prize is settled, there are only margins" with scenarios {
+  sheet = """
+    winner,loser
+    Atlas,Beacon
+    Atlas,Beacon
+    Atlas,Beacon
+    Beacon,Cinder
+    Beacon,Cinder
+    Atlas,Cinder
+    Cinder,Drift
+    Cinder,Drift
+    Cinder,Echo
+    Cinder,Echo
+
+    """
+  with_tool(() => {
+    expect_advice("", sheet, """
+      No comparison is needed, since every prize is settled.
+
+      Margins of the settled prizes
+      1st: Atlas, margin 2, challenged by Drift or Echo
+      2nd: Beacon, margin 2, challenged by Atlas or Cinder or Drift or Echo
+      3rd: Cinder, margin 2, challenged by Beacon or Drift or Echo
+
+      """)
+  })
+}
+
+test "a settled prize has a margin while others are open" with scenarios {
+  sheet = """
+    winner,loser
+    Atlas,Cinder
+    Beacon,Cinder
+    Atlas,Beacon
+    Beacon,Atlas
+    Cinder,Drift
+    Cinder,Echo
+    Atlas,Drift
+    Drift,Atlas
+
+    """
+  with_tool(() => {
+    expect_advice("", sheet, """
+      Comparisons that bear on an open prize
+      1. Atlas (2) or Beacon (2)
+          A win for Atlas settles 1st for Atlas, 2nd for Beacon
+          A win for Beacon settles 1st for Beacon, 2nd for Atlas
+
+      Margins of the settled prizes
+      3rd: Cinder, margin 1, challenged by Atlas or Beacon or Drift or Echo
+
+      """)
+  })
+}
+
+test "a finalist that nobody judged is compared like any other" with scenarios {
+  sheet = "winner,loser\nAtlas,Beacon\nBeacon,Cinder\n"
+  with_tool(() => {
+    write_file("finalists.txt", "Drift\nCinder\nBeacon\nAtlas\n")
+    expect_advice("--prizes 2 --finalists finalists.txt", sheet, """
+      Comparisons that bear on an open prize
+      1. Beacon (2) or Drift (2)
+          A win for Beacon settles 1st for Atlas, 2nd for Beacon
+      2. Atlas (3) or Drift (1)
+          A win for Atlas settles 1st for Atlas
+          A win for Drift settles 1st for Drift, 2nd for Atlas
+
+      """)
+  })
+}
+
+test "a single finalist is unopposed" with scenarios {
+  sheet = "winner,loser\n"
+  with_tool(() => {
+    write_file("finalists.txt", "Atlas\n")
+    expect_advice("-f finalists.txt", sheet, """
+      No comparison is needed, since every prize is settled.
+
+      Margins of the settled prizes
+      1st: Atlas, unopposed
+
+      """)
   })
 }
 

@@ -14,6 +14,20 @@ test "$(grep -cE '^P[0-9]+( +1,307,674,368,000){16}$' out)" = 16
 expect_line 'Most evenly divided pairs (120 are tied)'
 test "$(grep -c settled out)" = 0
 
+# Then every pair is worth comparing, and no win settles anything. That has to take under two seconds.
+awk 'BEGIN {
+  print "\nComparisons that bear on an open prize"
+  for (a = 1; a <= 16; a++) for (b = a + 1; b <= 16; b++) {
+    printf "1. P%02d (3,661,488,230,400) or P%02d (3,661,488,230,400)\n", a, b
+  }
+}' | cat out - > expected
+echo winner,loser | timeout 2 "$PROGRAM" --next --finalists finalists > out
+cmp expected out
+
+# It's most work with a prize for every place. A stake is then half of all the rankings.
+echo winner,loser | "$PROGRAM" --next --prizes 16 --finalists finalists > out
+test "$(grep -cE '^1\. P[0-9]+ \(10,461,394,944,000\) or P[0-9]+ \(10,461,394,944,000\)$' out)" = 120
+
 # Each pair is judged 1,001 times, and the lower number wins by one verdict. The exception is P02
 # and P03, whose last verdict is missing.
 awk 'BEGIN {
@@ -30,6 +44,21 @@ expect_line '1st  settled  P01'
 expect_line '2nd  open     P02 (1) or P03 (1)'
 expect_line '4th  settled  P04'
 expect_line 'P02 is above P03 in 1 and below in 1'
+
+# Only that pair needs another verdict. Swapping any other neighbors costs one.
+cat out - > expected <<'END'
+
+Comparisons that bear on an open prize
+1. P02 (1) or P03 (1)
+    A win for P02 settles 2nd for P02, 3rd for P03
+    A win for P03 settles 2nd for P03, 3rd for P02
+
+Margins of the settled prizes
+1st: P01, margin 1, challenged by P02 or P03
+4th: P04, margin 1, challenged by P02 or P03 or P05
+END
+"$PROGRAM" --next --prizes 4 verdicts.csv > next_out
+cmp expected next_out
 
 # The same verdicts give the same report when each is on a spreadsheet's sheet of its own.
 awk 'NR > 1 { printf "\357\273\277\"Winner\",\"Loser\"\r\n%s\r\n", $0 }' verdicts.csv > joined.csv
