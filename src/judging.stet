@@ -20,6 +20,10 @@ pub spec fn losses_to(verdicts: [Verdict], project: Int, rivals: Subset) -> Int 
   verdicts.count(verdict => verdict.loser == project and has(rivals, verdict.winner))
 }
 
+pub spec fn group_losses_to(verdicts: [Verdict], group: Subset, rivals: Subset) -> Int {
+  verdicts.count(verdict => has(group, verdict.loser) and has(rivals, verdict.winner))
+}
+
 pub fn Judging.new(size: FinalistCount, take verdicts: List<Verdict>) -> Judging {
   require verdicts.all(verdict => verdict.winner < size and verdict.loser < size)
   claim never panics
@@ -58,8 +62,14 @@ pub fn Judging.losses(self, project: Project, rivals: Subset) -> Int {
 
 // Counts the verdicts that are contradicted by ranking all of `group` above all of `rivals`.
 pub fn Judging.group_losses(self, group: Subset, rivals: Subset) -> Int {
+  claim result == group_losses_to(@verdicts, group, rivals)
+
   var total = 0
   for project in 0..max_finalists {
+    invariant total == @verdicts.count(verdict => {
+      has(group, verdict.loser) and has(rivals, verdict.winner) and verdict.loser < project
+    })
+
     if has(group, project) { total += @losses(project, rivals) }
   }
 

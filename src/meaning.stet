@@ -23,6 +23,15 @@ pub spec fn is_above(ranking: [Int], higher: Int, lower: Int) -> Bool {
   (ranking[0] == higher and ranking[1..].has(lower)) or is_above(ranking[1..], higher, lower)
 }
 
+pub spec fn is_in_top(ranking: [Int], project: Int, places: Int) -> Bool {
+  any place in 0..min(places, ranking.size) { ranking[place] == project }
+}
+
+// A project's stake against a rival is the number of best rankings of which this is true.
+pub spec fn has_stake(ranking: [Int], prize_count: Int, project: Int, rival: Int) -> Bool {
+  is_in_top(ranking, project, prize_count) and is_above(ranking, project, rival)
+}
+
 // A ranking contradicts a verdict by putting its loser above its winner.
 pub spec fn contradictions(verdicts: [Verdict], ranking: [Int]) -> Int {
   verdicts.count(verdict => is_above(ranking, verdict.loser, verdict.winner))

@@ -8,13 +8,14 @@ part of rankings
 
 // The best of the rankings that put one project in one place.
 pub data Placing {
-  contradicted: Int,  // how many verdicts each of them contradicts
-  orders: Orders,     // who is above whom, in at least one of them
+  contradicted: Size,  // how many verdicts each of them contradicts
+  orders: Orders,      // who is above whom, in at least one of them
 }
 
 // `result[k][p]` is for project p in place k.
 pub fn placings(judging: Judging, place_count: FinalistCount) -> List<List<Placing>> {
   require place_count <= judging.size
+  claim result.size == place_count and every row in result { row.size == judging.size }
 
   best = best_by_subset(judging)
   orders = orders_by_subset(judging, best)
@@ -30,12 +31,17 @@ fn placing_of(
   project: Project,
   place: Int,
 ) -> Placing {
+  proved require best.size == everyone(judging.size) + 1 and are_best(judging.verdicts, best)
+  proved require orders.size == best.size
+
   // No ranking can contradict more verdicts than there are.
   var placing = Placing { contradicted: judging.verdicts.size, orders: Orders() }
   for top in 0..best.size {
     if size_of(top) != place or has(top, project) { continue }
     bottom = others(top, judging.size)
     rest = without(bottom, project)
+    proof best_fits(judging.verdicts, best, top)
+    proof best_fits(judging.verdicts, best, rest)
     contradicted = best[top].contradicted
       + judging.group_losses(top, bottom)
       + judging.losses(project, rest)
@@ -54,6 +60,9 @@ fn placing_of(
 
 // For each subset, finds who is above whom in at least one of its best rankings.
 fn orders_by_subset(judging: Judging, best: [Best]) -> List<Orders> {
+  proved require are_best(judging.verdicts, best)
+  claim result.size == best.size
+
   var orders = List<Orders>()
   for subset in 0..best.size { orders.push(orders_of(judging, best, orders, subset)) }
 
@@ -62,6 +71,8 @@ fn orders_by_subset(judging: Judging, best: [Best]) -> List<Orders> {
 
 // `smaller` has the answer for each subset before this one.
 fn orders_of(judging: Judging, best: [Best], smaller: [Orders], subset: Subset) -> Orders {
+  proved require smaller.size == subset < best.size and are_best(judging.verdicts, best)
+
   var orders = Orders()
   for leader in 0..max_finalists {
     if not can_lead(judging, best, subset, leader) { continue }

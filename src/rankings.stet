@@ -4,7 +4,8 @@ part placings, proofs/recurrence, proofs/counts, proofs/bounds
 
 import ./judging { Judging, Verdict, losses_to }
 import ./meaning {
-  all_rankings, contradictions, is_above, is_member, is_ranking, led_by_first, with_leader,
+  all_rankings, best_rankings, contradictions, has_stake, is_above, is_in_top, is_member,
+  is_ranking, led_by_first, with_leader,
 }
 import ./orders { Orders }
 import ./subsets {
@@ -17,10 +18,10 @@ pub type Counts = [[Int; max_finalists]; max_finalists]
 // The best rankings of all the finalists. Places are numbered from 0, which is the top.
 pub data Summary {
   size: FinalistCount,
-  contradicted: Int,  // how many verdicts each of them contradicts
-  rankings: Int,      // how many of them there are
-  places: Counts,     // `places[p][k]` of them have project p in place k
-  above: Counts,      // `above[p][q]` of them have project p somewhere above project q
+  contradicted: Size,  // how many verdicts each of them contradicts
+  rankings: Int,       // how many of them there are
+  places: Counts,      // `places[p][k]` of them have project p in place k
+  above: Counts,       // `above[p][q]` of them have project p somewhere above project q
 }
 
 // The best rankings of one subset, going only by the verdicts between its members.
@@ -71,13 +72,39 @@ pub fn summarize(judging: Judging) -> Summary {
 // `result[p][q]` is p's stake against q: how many best rankings give p a prize, and have it
 // somewhere above q.
 pub fn count_stakes(judging: Judging, prize_count: FinalistCount) -> Counts {
+  claim never panics
+  claim terminates
+  claim every project in 0..judging.size {
+    every rival in 0..judging.size {
+      result[project][rival] == best_rankings(judging.verdicts, judging.size)
+        .count(ranking => has_stake(ranking, prize_count, project, rival))
+    }
+  } by {
+    spec fewest = count_top_places(judging, prize_count).contradicted
+    meaning.best_have_fewest(judging.verdicts, judging.size, fewest)
+    stake_is_counted(judging.verdicts, judging.size, fewest, prize_count, project, rival)
+  }
+
   count_top_places(judging, prize_count).above
 }
 
 // Sums up the best rankings, but counts for a project only those that have it in the top places.
 fn count_top_places(judging: Judging, place_count: FinalistCount) -> Summary {
+  spec everything = all_rankings(everyone(judging.size))
+  spec skipped = judging.size - place_count
+  claim never panics
+  claim terminates
+  claim result.size == judging.size and result.rankings > 0
+  claim is_lower_bound(judging.verdicts, everything, result.contradicted)
+  claim result.rankings == count_with_cost(judging.verdicts, everything, result.contradicted)
+  claim every topic: Topic {
+    recorded(result, topic)
+      == count_yes(judging.verdicts, everything, result.contradicted, Question { topic, skipped })
+  }
+
   best = best_by_subset(judging)
   openings = openings_by_subset(judging, best)
+  proof best_fits(judging.verdicts, best, everyone(judging.size))
   overall = best[everyone(judging.size)]
   var summary = Summary {
     size: judging.size,
@@ -90,13 +117,15 @@ fn count_top_places(judging: Judging, place_count: FinalistCount) -> Summary {
   // Any opening that leaves a subset, one of its leaders and any best ranking of the rest make up
   // one best ranking of everyone.
   for subset in 0..best.size {
-    invariant every question: Question {
-      recorded(summary, question) == total(judging.verdicts, best, openings[..subset], 0, question)
+    invariant every topic: Topic {
+      spec question = Question { topic, skipped }
+      recorded(summary, topic) == total(judging.verdicts, best, openings[..subset], 0, question)
     }
 
     for leader in 0..max_finalists {
-      invariant every question: Question {
-        recorded(summary, question)
+      invariant every topic: Topic {
+        spec question = Question { topic, skipped }
+        recorded(summary, topic)
           == total(judging.verdicts, best, openings[..subset], 0, question)
             + openings[subset] * decided(judging.verdicts, best, subset, leader, question)
       }
@@ -118,11 +147,11 @@ fn count_top_places(judging: Judging, place_count: FinalistCount) -> Summary {
 fn Summary.record(edit self, subset: Subset, leader: Project, rankings: Int) {
   proved require has(subset, leader) and size_of(subset) <= @size
   proved require 0 <= rankings <= most_rankings
-  proved require every question: Question { recorded(self, question) <= most_rankings }
+  proved require every topic: Topic { recorded(self, topic) <= most_rankings }
   claim never panics
-  claim every question: Question {
-    recorded(self, question)
-      == recorded(old self, question) + if decides(subset, leader, question) { rankings } else { 0 }
+  claim every topic: Topic {
+    recorded(self, topic)
+      == recorded(old self, topic) + if is_about(subset, leader, topic) { rankings } else { 0 }
   }
 
   prove @places[leader][@size - size_of(subset)]

@@ -107,14 +107,15 @@ fn pair_list(names: [Text], summary: Summary) -> Text {
   text
 }
 
-// Here and below, `placings` has a row for each prize.
+// Here and below, `placings` has a row for each prize, with an entry for each finalist.
 fn comparison_list(
   names: [Text],
   summary: Summary,
   stakes: Counts,
   placings: [List<Placing>],
 ) -> Text {
-  require names.size == summary.size
+  require placings.size <= names.size == summary.size
+  require placings.all(row => row.size == names.size)
 
   comparisons = advice.comparisons(stakes, summary.size)
   if comparisons.is_empty() {
@@ -136,6 +137,9 @@ fn comparison_list(
 
 // Returns no text if the win would settle nothing.
 fn win_line(names: [Text], summary: Summary, placings: [List<Placing>], win: Verdict) -> Text {
+  require placings.size <= names.size == summary.size, win.winner < names.size
+  require placings.all(row => row.size == names.size)
+
   var awards = List<Text>()
   for place, row in placings {
     if advice.settled_by(summary, row, place, win) is some(holder) {
@@ -149,6 +153,9 @@ fn win_line(names: [Text], summary: Summary, placings: [List<Placing>], win: Ver
 
 // Returns none if no prize is settled.
 fn margin_list(names: [Text], summary: Summary, placings: [List<Placing>]) -> Text? {
+  require placings.size <= names.size == summary.size
+  require placings.all(row => row.size == names.size)
+
   var lines = ""
   for place, row in placings {
     :settled(holder) = prizes.decide(summary, place) else continue

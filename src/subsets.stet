@@ -33,7 +33,15 @@ pub fn without(subset: Subset, project: Project) -> Subset {
 }
 
 // Returns those of the first `size` projects that aren't in the subset.
-pub fn others(subset: Subset, size: FinalistCount) -> Subset { everyone(size) & ~subset }
+pub fn others(subset: Subset, size: FinalistCount) -> Subset {
+  claim every project in 0..16 {
+    has(result, project) == (project < size and not has(subset, project))
+  }
+
+  claim result <= everyone(size)
+
+  everyone(size) & ~subset
+}
 
 pub fn size_of(subset: Subset) -> Int { u16(subset).count_ones() }
 

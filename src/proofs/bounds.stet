@@ -139,7 +139,7 @@ proof fn openings_fit(verdicts: [Verdict], best: [Best], openings: [Int], subset
         is some(ranking) {
     meaning.all_are_rankings(subset, max_finalists)
     meaning.ranking_size(subset, ranking)
-    question = Question.has_place(ranking[0], size_of(subset))
+    question = Question { topic: :has_place(ranking[0], size_of(subset)), skipped: 0 }
     prove answer(verdicts, best, subset, question) >= 1
     total_grows(verdicts, best, openings, subset + 1, subset, question)
     balance_fits(verdicts, best, openings, subset + 1, question)
@@ -182,7 +182,7 @@ proof fn share_fits(
     leads(verdicts, best, subset, leader)
   claim 0 <= openings[subset] * best[without(subset, leader)].rankings <= most_rankings
 
-  question = Question.has_place(leader, size_of(subset))
+  question = Question { topic: :has_place(leader, size_of(subset)), skipped: 0 }
   partial_sums_fit(verdicts, best, openings, subset, leader + 1)
   decided_grows(verdicts, best, subset, leader, leader, question)
   prove 0

@@ -8,27 +8,35 @@ part of rankings
 
 // Places are numbered from the bottom here, starting at 1, since those numbers stay the same when a
 // leader is put on top.
-type Question = has_place(Project, from_bottom: Int) | puts_above(Project, Project)
+type Topic = has_place(Project, from_bottom: Int) | puts_above(Project, Project)
+
+// The answer is no if the topic's first project is in one of the `skipped` lowest places.
+data Question { topic: Topic, skipped: Int }
 
 spec fn does(ranking: [Int], question: Question) -> Bool {
-  match question {
+  match question.topic {
     :has_place(project, from_bottom) => {
-      1 <= from_bottom <= ranking.size and ranking[ranking.size - from_bottom] == project
+      max(question.skipped, 0) < from_bottom <= ranking.size
+        and ranking[ranking.size - from_bottom] == project
     }
-    :puts_above(higher, lower) => is_above(ranking, higher, lower)
+    :puts_above(higher, lower) => has_stake(ranking, ranking.size - question.skipped, higher, lower)
   }
 }
 
 // True if putting `leader` at the top of `subset` answers yes, whatever comes below.
 spec fn decides(subset: Subset, leader: Project, question: Question) -> Bool {
-  match question {
+  size_of(subset) > question.skipped and is_about(subset, leader, question.topic)
+}
+
+spec fn is_about(subset: Subset, leader: Project, topic: Topic) -> Bool {
+  match topic {
     :has_place(project, from_bottom) => project == leader and from_bottom == size_of(subset)
     :puts_above(higher, lower) => higher == leader and has(without(subset, leader), lower)
   }
 }
 
-spec fn recorded(summary: Summary, question: Question) -> Int {
-  match question {
+spec fn recorded(summary: Summary, topic: Topic) -> Int {
+  match topic {
     :has_place(project, from_bottom) => {
       place = summary.size - from_bottom
       if 0 <= place < max_finalists { summary.places[project][place] } else { 0 }
@@ -95,13 +103,19 @@ spec fn passed(
   earlier + answer(verdicts, best, without(subset, leader), question)
 }
 
+proof fn top_with_leader(leader: Int, ranking: [Int], project: Int, places: Int) {
+  claim is_in_top([leader] + ranking, project, places + 1)
+    == ((places >= 0 and project == leader) or is_in_top(ranking, project, places))
+}
+
 proof fn decided_once(subset: Subset, leader: Project, ranking: [Int], question: Question) {
   require has(subset, leader), is_ranking(ranking, without(subset, leader))
   claim Int(does([leader] + ranking, question))
     == Int(decides(subset, leader, question)) + Int(does(ranking, question))
 
   meaning.ranking_size(without(subset, leader), ranking)
-  if question is :puts_above(higher, lower) {
+  if question.topic is :puts_above(higher, lower) {
+    top_with_leader(leader, ranking, higher, ranking.size - question.skipped)
     above_needs_presence(ranking, higher, lower)
     prove ranking.has(lower) == has(without(subset, leader), lower)
   }
@@ -355,7 +369,10 @@ proof fn place_is_counted(
   require 0 <= place < size
 
   spec everything = all_rankings(everyone(size))
-  claim count_yes(verdicts, everything, cost, :has_place(project, size - place))
+  claim count_yes(verdicts, everything, cost, Question {
+    topic: :has_place(project, size - place),
+    skipped: 0,
+  })
     == everything
       .filter(ranking => contradictions(verdicts, ranking) == cost)
       .count(ranking => ranking.get(place) == project)
@@ -366,6 +383,28 @@ proof fn place_is_counted(
   }
 }
 
+proof fn stake_is_counted(
+  verdicts: [Verdict],
+  size: FinalistCount,
+  cost: Int,
+  place_count: FinalistCount,
+  higher: Project,
+  lower: Project,
+) {
+  spec everything = all_rankings(everyone(size))
+  spec question = Question { topic: :puts_above(higher, lower), skipped: size - place_count }
+  claim count_yes(verdicts, everything, cost, question)
+    == everything
+      .filter(ranking => contradictions(verdicts, ranking) == cost)
+      .count(ranking => has_stake(ranking, place_count, higher, lower))
+
+  meaning.all_are_rankings(everyone(size), max_finalists)
+  prove every ranking in everything { ranking.size == size } by {
+    meaning.ranking_size(everyone(size), ranking)
+  }
+}
+
+// With a prize for every place, a stake is just a matter of who is above whom.
 proof fn pair_is_counted(
   verdicts: [Verdict],
   size: FinalistCount,
@@ -374,8 +413,15 @@ proof fn pair_is_counted(
   lower: Project,
 ) {
   spec everything = all_rankings(everyone(size))
-  claim count_yes(verdicts, everything, cost, :puts_above(higher, lower))
+  spec question = Question { topic: :puts_above(higher, lower), skipped: 0 }
+  claim count_yes(verdicts, everything, cost, question)
     == everything
       .filter(ranking => contradictions(verdicts, ranking) == cost)
       .count(ranking => is_above(ranking, higher, lower))
+
+  prove every ranking in everything {
+    does(ranking, question) == is_above(ranking, higher, lower)
+  } by {
+    above_needs_presence(ranking, higher, lower)
+  }
 }

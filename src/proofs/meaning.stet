@@ -65,10 +65,6 @@ proof fn count_within(rankings: [List<Int>], project: Int, counts: [Int]) {
   if counts.size > 0 { count_within(rankings, project, counts[..counts.size - 1]) }
 }
 
-spec fn is_in_top(ranking: [Int], project: Int, places: Int) -> Bool {
-  any place in 0..min(places, ranking.size) { ranking[place] == project }
-}
-
 // Every ranking gives a project exactly one place.
 pub proof fn places_add_up(
   rankings: [List<Int>],
