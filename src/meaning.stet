@@ -62,6 +62,10 @@ pub spec fn with_leader(leader: Int, rankings: [List<Int>]) -> List<List<Int>> {
   rankings.map(ranking => [leader] + ranking)
 }
 
+pub spec fn rankings_with(size: FinalistCount, project: Int, place: Int) -> List<List<Int>> {
+  all_rankings(everyone(size)).filter(ranking => ranking.get(place) == project)
+}
+
 // The rankings of the first `size` projects that no other ranking improves on.
 pub spec fn best_rankings(verdicts: [Verdict], size: FinalistCount) -> List<List<Int>> {
   all_rankings(everyone(size)).filter(ranking => is_unbeaten(verdicts, size, ranking))

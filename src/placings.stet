@@ -12,10 +12,36 @@ pub data Placing {
   orders: Orders,      // who is above whom, in at least one of them
 }
 
+pub spec fn is_placing(
+  verdicts: [Verdict],
+  size: FinalistCount,
+  project: Int,
+  place: Int,
+  placing: Placing,
+) -> Bool {
+  rankings = meaning.rankings_with(size, project, place)
+  (every ranking in rankings { contradictions(verdicts, ranking) >= placing.contradicted })
+    and (any ranking in rankings { contradictions(verdicts, ranking) == placing.contradicted })
+    and every higher: Project, lower: Project {
+      placing.orders.allows(higher, lower) == any ranking in rankings {
+        contradictions(verdicts, ranking) == placing.contradicted
+          and is_above(ranking, higher, lower)
+      }
+    }
+}
+
 // `result[k][p]` is for project p in place k.
 pub fn placings(judging: Judging, place_count: FinalistCount) -> List<List<Placing>> {
   require place_count <= judging.size
   claim result.size == place_count and every row in result { row.size == judging.size }
+  claim every place in 0..place_count {
+    every project in 0..judging.size {
+      is_placing(judging.verdicts, judging.size, project, place, result[place][project])
+    }
+  }
+
+  claim never panics
+  claim terminates
 
   best = best_by_subset(judging)
   orders = orders_by_subset(judging, best)
@@ -32,11 +58,19 @@ fn placing_of(
   place: Int,
 ) -> Placing {
   proved require best.size == everyone(judging.size) + 1 and are_best(judging.verdicts, best)
-  proved require orders.size == best.size
+  proved require orders.size == best.size and are_orders(judging.verdicts, best, orders)
+  proved require project < judging.size and 0 <= place < judging.size
+  claim is_placing(judging.verdicts, judging.size, project, place, result) by {
+    splits_give_the_placing(judging.verdicts, judging.size, best, project, place, result)
+  }
+
+  claim never panics
 
   // No ranking can contradict more verdicts than there are.
   var placing = Placing { contradicted: judging.verdicts.size, orders: Orders() }
   for top in 0..best.size {
+    invariant covers_splits(judging.verdicts, judging.size, best, project, place, top, placing)
+
     if size_of(top) != place or has(top, project) { continue }
     bottom = others(top, judging.size)
     rest = without(bottom, project)
@@ -61,7 +95,7 @@ fn placing_of(
 // For each subset, finds who is above whom in at least one of its best rankings.
 fn orders_by_subset(judging: Judging, best: [Best]) -> List<Orders> {
   proved require are_best(judging.verdicts, best)
-  claim result.size == best.size
+  claim result.size == best.size and are_orders(judging.verdicts, best, result)
 
   var orders = List<Orders>()
   for subset in 0..best.size { orders.push(orders_of(judging, best, orders, subset)) }
@@ -72,9 +106,22 @@ fn orders_by_subset(judging: Judging, best: [Best]) -> List<Orders> {
 // `smaller` has the answer for each subset before this one.
 fn orders_of(judging: Judging, best: [Best], smaller: [Orders], subset: Subset) -> Orders {
   proved require smaller.size == subset < best.size and are_best(judging.verdicts, best)
+  proved require are_orders(judging.verdicts, best, smaller)
+  claim every higher: Project, lower: Project {
+    result.allows(higher, lower)
+      == can_order(judging.verdicts, best, subset, max_finalists, higher, lower)
+  }
+
+  claim never panics
 
   var orders = Orders()
   for leader in 0..max_finalists {
+    invariant every higher: Project, lower: Project {
+      orders.allows(higher, lower)
+        == can_order(judging.verdicts, best, subset, leader, higher, lower)
+    }
+
+    proof orders_with_leader(judging.verdicts, best, subset, leader)
     if not can_lead(judging, best, subset, leader) { continue }
     rest = without(subset, leader)
     orders.put_above(leader, rest)

@@ -1,8 +1,8 @@
 // Counts the best rankings, which are those that contradict the fewest verdicts, without listing
 // them. Sixteen finalists have about 21 trillion rankings, but only 65,536 subsets.
-part placings, proofs/recurrence, proofs/counts, proofs/bounds
+part placings, proofs/recurrence, proofs/counts, proofs/bounds, proofs/placings
 
-import ./judging { Judging, Verdict, losses_to }
+import ./judging { Judging, Verdict, group_losses_to, losses_to }
 import ./meaning {
   all_rankings, best_rankings, contradictions, has_stake, is_above, is_in_top, is_member,
   is_ranking, led_by_first, with_leader,

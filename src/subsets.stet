@@ -32,6 +32,14 @@ pub fn without(subset: Subset, project: Project) -> Subset {
   subset & ~(1 << project)
 }
 
+pub fn union(one: Subset, other: Subset) -> Subset {
+  claim every project in 0..16 {
+    has(result, project) == (has(one, project) or has(other, project))
+  }
+
+  one | other
+}
+
 // Returns those of the first `size` projects that aren't in the subset.
 pub fn others(subset: Subset, size: FinalistCount) -> Subset {
   claim every project in 0..16 {
@@ -53,6 +61,13 @@ pub proof fn only_zero_is_empty(subset: Subset) {
 pub proof fn fits_within(subset: Subset, size: FinalistCount) {
   require subset <= everyone(size)
   claim size_of(subset) <= size
+}
+
+pub proof fn members_are_finalists(subset: Subset, size: FinalistCount) {
+  require subset <= everyone(size)
+  claim every project in 0..16 {
+    if has(subset, project) { project < size }
+  }
 }
 
 pub proof fn removing_subtracts(subset: Subset, project: Project) {

@@ -2,7 +2,7 @@
 // about rankings.
 part of meaning
 
-proof fn ranking_splits(subset: Subset, leader: Project, rest: [Int]) {
+pub proof fn ranking_splits(subset: Subset, leader: Project, rest: [Int]) {
   claim is_ranking([leader] + rest, subset)
     == (has(subset, leader) and is_ranking(rest, without(subset, leader)))
 }
@@ -150,4 +150,25 @@ pub spec fn disputed_pair(subset: Subset, one: [Int], other: [Int]) -> (Int, Int
   proof ranking_splits(subset, one[0], one[1..])
   proof ranking_splits(subset, other[0], other[1..])
   disputed_pair(without(subset, one[0]), one[1..], other[1..])
+}
+
+pub proof fn above_when_joined(top: [Int], bottom: [Int], higher: Int, lower: Int) {
+  decreases top.size
+  claim is_above(top + bottom, higher, lower)
+    == (is_above(top, higher, lower)
+      or is_above(bottom, higher, lower)
+      or (top.has(higher) and bottom.has(lower)))
+
+  if top.size > 0 { above_when_joined(top[1..], bottom, higher, lower) }
+}
+
+// Returns the projects that a ranking has below its top `count` places.
+pub spec fn members_after(subset: Subset, ranking: [Int], count: Int) -> Subset {
+  require is_ranking(ranking, subset), 0 <= count <= ranking.size
+  decreases count
+  claim is_ranking(ranking[count..], result)
+
+  if count == 0 { return subset }
+  proof ranking_splits(subset, ranking[0], ranking[1..])
+  members_after(without(subset, ranking[0]), ranking[1..], count - 1)
 }

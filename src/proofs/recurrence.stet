@@ -23,7 +23,7 @@ spec fn are_best(verdicts: [Verdict], best: [Best]) -> Bool {
 }
 
 proof fn above_needs_presence(ranking: [Int], higher: Int, lower: Int) {
-  claim if is_above(ranking, higher, lower) { ranking.has(higher) }
+  claim if is_above(ranking, higher, lower) { ranking.has(higher) and ranking.has(lower) }
 }
 
 // A leader adds the same contradictions to every ranking of the rest.
