@@ -4,8 +4,8 @@ part placings, proofs/recurrence, proofs/counts, proofs/bounds, proofs/placings
 
 import ./judging { Judging, Verdict, group_losses_to, losses_to }
 import ./meaning {
-  all_rankings, best_rankings, contradictions, has_stake, is_above, is_in_top, is_member,
-  is_ranking, led_by_first, with_leader,
+  above_needs_presence, all_rankings, best_rankings, contradictions, has_stake, is_above, is_in_top,
+  is_member, is_ranking, led_by_first, with_leader,
 }
 import ./orders { Orders }
 import ./subsets {

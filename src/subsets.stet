@@ -16,6 +16,9 @@ pub fn everyone(size: FinalistCount) -> Subset {
 }
 
 pub fn projects(size: FinalistCount) -> List<Project> {
+  claim result.size == size and every at, project in result { project == at }
+  claim every project: Project { result.has(project) == (project < size) }
+
   List.filled_by(size, project => Project(project))
 }
 

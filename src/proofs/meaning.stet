@@ -97,7 +97,7 @@ pub proof fn best_have_fewest(verdicts: [Verdict], size: FinalistCount, fewest: 
   claim best_rankings(verdicts, size) == winners
 }
 
-proof fn has_one_order(ranking: [Int], a: Int, b: Int) {
+pub proof fn has_one_order(ranking: [Int], a: Int, b: Int) {
   require ranking.all_distinct(each => each), a != b
   decreases ranking.size
   claim Int(is_above(ranking, a, b)) + Int(is_above(ranking, b, a))
@@ -152,6 +152,10 @@ pub spec fn disputed_pair(subset: Subset, one: [Int], other: [Int]) -> (Int, Int
   disputed_pair(without(subset, one[0]), one[1..], other[1..])
 }
 
+pub proof fn above_needs_presence(ranking: [Int], higher: Int, lower: Int) {
+  claim if is_above(ranking, higher, lower) { ranking.has(higher) and ranking.has(lower) }
+}
+
 pub proof fn above_when_joined(top: [Int], bottom: [Int], higher: Int, lower: Int) {
   decreases top.size
   claim is_above(top + bottom, higher, lower)
@@ -160,6 +164,15 @@ pub proof fn above_when_joined(top: [Int], bottom: [Int], higher: Int, lower: In
       or (top.has(higher) and bottom.has(lower)))
 
   if top.size > 0 { above_when_joined(top[1..], bottom, higher, lower) }
+}
+
+pub proof fn above_by_place(ranking: [Int], high: Int, low: Int) {
+  require ranking.all_distinct(each => each), 0 <= high < ranking.size, 0 <= low < ranking.size
+  decreases ranking.size
+  claim is_above(ranking, ranking[high], ranking[low]) == (high < low)
+
+  if high > 0 and low > 0 { above_by_place(ranking[1..], high - 1, low - 1) }
+  above_needs_presence(ranking[1..], ranking[high], ranking[low])
 }
 
 // Returns the projects that a ranking has below its top `count` places.

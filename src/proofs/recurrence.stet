@@ -22,10 +22,6 @@ spec fn are_best(verdicts: [Verdict], best: [Best]) -> Bool {
   }
 }
 
-proof fn above_needs_presence(ranking: [Int], higher: Int, lower: Int) {
-  claim if is_above(ranking, higher, lower) { ranking.has(higher) and ranking.has(lower) }
-}
-
 // A leader adds the same contradictions to every ranking of the rest.
 proof fn cost_with_leader(verdicts: [Verdict], leader: Project, rest: Subset, ranking: [Int]) {
   require is_ranking(ranking, rest), not has(rest, leader)

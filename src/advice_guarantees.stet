@@ -1,0 +1,150 @@
+// What the organizers rely on when they use `--next`, from the verdicts to the advice.
+import ./advice { challenge, comparisons, settled_by }
+import ./guarantees { settled_means_unanimous }
+import ./judging { Judging, Verdict }
+import ./meaning {
+  all_rankings, best_rankings, contradictions, has_stake, is_above, is_ranking, rankings_with,
+}
+import ./prizes { Pair, decide, is_pair }
+import ./rankings { count_stakes, is_placing, placings, summarize }
+import ./subsets { FinalistCount, Project, everyone, max_finalists }
+
+spec fn any_stake(judging: Judging, prize_count: Int, project: Int, rival: Int) -> Bool {
+  any ranking in best_rankings(judging.verdicts, judging.size) {
+    has_stake(ranking, prize_count, project, rival)
+  }
+}
+
+pub proof fn listed_means_both_have_a_stake(
+  judging: Judging,
+  prize_count: FinalistCount,
+  pair: Pair,
+) {
+  spec listed = comparisons(count_stakes(judging, prize_count), judging.size)
+  claim listed.any(comparison => comparison.pair == pair)
+    == (is_pair(pair, judging.size)
+      and any_stake(judging, prize_count, pair.first, pair.second)
+      and any_stake(judging, prize_count, pair.second, pair.first))
+}
+
+// Returns the highest place that two rankings give to different projects.
+spec fn first_difference(one: [Int], other: [Int], place: Int) -> Int {
+  require 0 <= place < one.size == other.size, one[place] != other[place]
+  decreases place
+  claim 0 <= result <= place and one[result] != other[result]
+  claim every earlier in 0..result { one[earlier] == other[earlier] }
+
+  if range_list(0, place).first_where(earlier => one[earlier] != other[earlier]) is some(earlier) {
+    first_difference(one, other, earlier)
+  } else {
+    place
+  }
+}
+
+proof fn stake_at_first_difference(
+  size: FinalistCount,
+  one: [Int],
+  other: [Int],
+  place: Int,
+  prize_count: Int,
+) {
+  require is_ranking(one, everyone(size)), is_ranking(other, everyone(size))
+  require 0 <= place < prize_count, place < one.size == other.size, one[place] != other[place]
+  require every earlier in 0..place { one[earlier] == other[earlier] }
+  claim has_stake(one, prize_count, one[place], other[place])
+
+  prove one.has(other[place])
+
+  if one.find(other[place]) is some(later) { meaning.above_by_place(one, place, later) }
+}
+
+proof fn an_open_prize_lists_a_pair(judging: Judging, prize_count: FinalistCount, place: Int) {
+  require 0 <= place < prize_count <= judging.size, decide(summarize(judging), place) == :open
+  claim not comparisons(count_stakes(judging, prize_count), judging.size).is_empty()
+
+  spec best = best_rankings(judging.verdicts, judging.size)
+  meaning.best_have_fewest(judging.verdicts, judging.size, summarize(judging).contradicted)
+  meaning.all_are_rankings(everyone(judging.size), max_finalists)
+  spec one = best[0]
+  meaning.ranking_size(everyone(judging.size), one)
+  settled_means_unanimous(judging, place, one[place])
+  if best.first_where(ranking => ranking.get(place) != one[place]) is some(other) {
+    meaning.ranking_size(everyone(judging.size), other)
+    spec at = first_difference(one, other, place)
+    stake_at_first_difference(judging.size, one, other, at, prize_count)
+    stake_at_first_difference(judging.size, other, one, at, prize_count)
+    prove any_stake(judging, prize_count, one[at], other[at])
+    prove any_stake(judging, prize_count, other[at], one[at])
+    listed_means_both_have_a_stake(judging, prize_count, Pair {
+      first: min(one[at], other[at]),
+      second: max(one[at], other[at]),
+    })
+  }
+}
+
+// Returns a prize that two rankings differ on, given that each project has a stake in one of them.
+spec fn disputed_prize(
+  size: FinalistCount,
+  one: [Int],
+  other: [Int],
+  prize_count: Int,
+  a: Project,
+  b: Project,
+) -> Int {
+  require is_ranking(one, everyone(size)), is_ranking(other, everyone(size))
+  require has_stake(one, prize_count, a, b), has_stake(other, prize_count, b, a)
+  claim 0 <= result < prize_count and one.get(result) != other.get(result)
+
+  a_place = one.find(a) else 0
+  b_place = other.find(b) else 0
+  if other.get(a_place) != a { return a_place }
+  proof meaning.above_by_place(other, b_place, a_place)
+  if one.get(b_place) == b { proof meaning.above_by_place(one, a_place, b_place) }
+  b_place
+}
+
+proof fn a_listed_pair_has_an_open_prize(
+  judging: Judging,
+  prize_count: FinalistCount,
+  a: Project,
+  b: Project,
+) {
+  require prize_count <= judging.size
+  require any_stake(judging, prize_count, a, b), any_stake(judging, prize_count, b, a)
+  claim any place in 0..prize_count { decide(summarize(judging), place) == :open }
+
+  spec best = best_rankings(judging.verdicts, judging.size)
+  meaning.all_are_rankings(everyone(judging.size), max_finalists)
+  if best.first_where(ranking => has_stake(ranking, prize_count, a, b)) is some(one)
+      and best.first_where(ranking => has_stake(ranking, prize_count, b, a)) is some(other) {
+    spec place = disputed_prize(judging.size, one, other, prize_count, a, b)
+    if decide(summarize(judging), place) is :settled(holder) {
+      settled_means_unanimous(judging, place, holder)
+    }
+
+    prove decide(summarize(judging), place) == :open
+  }
+}
+
+// The harms to rule out: a prize is open and the judges are given nothing to compare, or they're
+// sent out when every prize is settled.
+pub proof fn listed_exactly_when_open(judging: Judging, prize_count: FinalistCount) {
+  require prize_count <= judging.size
+
+  spec listed = comparisons(count_stakes(judging, prize_count), judging.size)
+  claim listed.is_empty()
+    == every place in 0..prize_count { decide(summarize(judging), place) != :open }
+
+  prove every place in 0..prize_count {
+    if decide(summarize(judging), place) == :open { not listed.is_empty() }
+  } by {
+    an_open_prize_lists_a_pair(judging, prize_count, place)
+  }
+
+  if listed.first() is some(comparison) {
+    listed_means_both_have_a_stake(judging, prize_count, comparison.pair)
+    a_listed_pair_has_an_open_prize(
+      judging, prize_count, comparison.pair.first, comparison.pair.second,
+    )
+  }
+}
