@@ -148,3 +148,127 @@ pub proof fn listed_exactly_when_open(judging: Judging, prize_count: FinalistCou
     )
   }
 }
+
+// `later` has the verdicts of `judging` and the `added` ones, in any order.
+spec fn adds(judging: Judging, added: [Verdict], later: Judging) -> Bool {
+  later.size == judging.size and is_permutation(later.verdicts, judging.verdicts + added)
+}
+
+proof fn costs_add_up(judging: Judging, added: [Verdict], later: Judging, ranking: [Int]) {
+  require adds(judging, added, later)
+  claim contradictions(later.verdicts, ranking)
+    == contradictions(judging.verdicts, ranking) + contradictions(added, ranking)
+}
+
+// If a best ranking agrees with a new verdict, those that do are the new best rankings.
+proof fn a_win_keeps_those_that_agree(judging: Judging, win: Verdict, later: Judging) {
+  spec best = best_rankings(judging.verdicts, judging.size)
+
+  require adds(judging, [win], later),
+    win.winner < judging.size,
+    win.loser < judging.size,
+    win.winner != win.loser
+  require any ranking in best { is_above(ranking, win.winner, win.loser) }
+
+  claim every ranking in all_rankings(everyone(judging.size)) {
+    (contradictions(later.verdicts, ranking) == summarize(later).contradicted)
+      == (contradictions(judging.verdicts, ranking) == summarize(judging).contradicted
+        and is_above(ranking, win.winner, win.loser))
+  }
+
+  spec everything = all_rankings(everyone(judging.size))
+  meaning.all_are_rankings(everyone(judging.size), max_finalists)
+  meaning.best_have_fewest(judging.verdicts, judging.size, summarize(judging).contradicted)
+  prove every ranking in everything {
+    contradictions(later.verdicts, ranking)
+      == contradictions(judging.verdicts, ranking)
+        + Int(not is_above(ranking, win.winner, win.loser))
+  } by {
+    costs_add_up(judging, [win], later, ranking)
+    meaning.has_one_order(ranking, win.winner, win.loser)
+  }
+
+  prove summarize(later).contradicted == summarize(judging).contradicted
+}
+
+proof fn placing_finds_the_holders(
+  judging: Judging,
+  prize_count: FinalistCount,
+  place: Int,
+  project: Project,
+  win: Verdict,
+) {
+  require 0 <= place < prize_count <= judging.size, project < judging.size
+
+  spec fewest = summarize(judging).contradicted
+  spec placing = placings(judging, prize_count)[place][project]
+  claim (placing.contradicted == fewest and placing.orders.allows(win.winner, win.loser))
+    == any ranking in all_rankings(everyone(judging.size)) {
+      ranking.get(place) == project
+        and contradictions(judging.verdicts, ranking) == fewest
+        and is_above(ranking, win.winner, win.loser)
+    }
+
+  prove is_placing(judging.verdicts, judging.size, project, place, placing)
+  prove placing.contradicted >= fewest
+}
+
+spec fn can_hold(judging: Judging, place: Int, project: Int) -> Bool {
+  any ranking in best_rankings(judging.verdicts, judging.size) { ranking.get(place) == project }
+}
+
+proof fn settled_means_only_holder(judging: Judging, place: Int, project: Project) {
+  require 0 <= place < judging.size
+  claim (decide(summarize(judging), place) == :settled(project))
+    == (project < judging.size
+      and every other in 0..judging.size { can_hold(judging, place, other) == (other == project) })
+
+  spec best = best_rankings(judging.verdicts, judging.size)
+  settled_means_unanimous(judging, place, project)
+  meaning.best_have_fewest(judging.verdicts, judging.size, summarize(judging).contradicted)
+  meaning.all_are_rankings(everyone(judging.size), max_finalists)
+  prove every ranking in best {
+    ranking.size == judging.size
+      and 0 <= ranking[place] < judging.size
+      and can_hold(judging, place, ranking[place])
+  } by {
+    meaning.ranking_size(everyone(judging.size), ranking)
+  }
+
+  prove can_hold(judging, place, best[0][place])
+}
+
+// What either win in a comparison is said to settle is what's newly settled once it's added.
+pub proof fn a_win_settles_what_it_says(
+  judging: Judging,
+  prize_count: FinalistCount,
+  win: Verdict,
+  later: Judging,
+  place: Int,
+  project: Project,
+) {
+  spec summary = summarize(judging)
+  spec pair = Pair { first: min(win.winner, win.loser), second: max(win.winner, win.loser) }
+
+  require 0 <= place < prize_count <= judging.size, adds(judging, [win], later)
+  require comparisons(count_stakes(judging, prize_count), judging.size)
+    .any(comparison => comparison.pair == pair)
+
+  spec row = placings(judging, prize_count)[place]
+  claim (settled_by(summary, row, place, win) == project)
+    == (decide(summary, place) == :open and decide(summarize(later), place) == :settled(project))
+
+  listed_means_both_have_a_stake(judging, prize_count, pair)
+  prove any_stake(judging, prize_count, win.winner, win.loser)
+  a_win_keeps_those_that_agree(judging, win, later)
+  meaning.best_have_fewest(later.verdicts, later.size, summarize(later).contradicted)
+  prove every other in 0..judging.size {
+    can_hold(later, place, other)
+      == (row[other].contradicted == summary.contradicted
+        and row[other].orders.allows(win.winner, win.loser))
+  } by {
+    placing_finds_the_holders(judging, prize_count, place, other, win)
+  }
+
+  settled_means_only_holder(later, place, project)
+}
