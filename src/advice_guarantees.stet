@@ -272,3 +272,87 @@ pub proof fn a_win_settles_what_it_says(
 
   settled_means_only_holder(later, place, project)
 }
+
+// The margin and the challengers are those of the best rankings that give the prize to another.
+pub proof fn challenge_is_the_closest(
+  judging: Judging,
+  prize_count: FinalistCount,
+  place: Int,
+  holder: Project,
+) {
+  require 0 <= place < prize_count <= judging.size, holder < judging.size
+
+  spec summary = summarize(judging)
+  spec found = challenge(summary, placings(judging, prize_count)[place], holder)
+  spec upsets = all_rankings(everyone(judging.size)).filter(ranking => ranking.get(place) != holder)
+  claim (found is none) == (judging.size == 1)
+  claim if found is some(closest) {
+    spec fewest = summary.contradicted + closest.margin
+    (every ranking in upsets { contradictions(judging.verdicts, ranking) >= fewest })
+      and not closest.challengers.is_empty()
+      and every project: Project {
+        closest.challengers.has(project) == any ranking in upsets {
+          ranking.get(place) == project and contradictions(judging.verdicts, ranking) == fewest
+        }
+      }
+  }
+
+  spec row = placings(judging, prize_count)[place]
+  meaning.all_are_rankings(everyone(judging.size), max_finalists)
+  prove every ranking in upsets {
+    ranking.size == judging.size
+      and 0 <= ranking[place] < judging.size
+      and contradictions(judging.verdicts, ranking) >= row[ranking[place]].contradicted
+  } by {
+    meaning.ranking_size(everyone(judging.size), ranking)
+    prove is_placing(judging.verdicts, judging.size, ranking[place], place, row[ranking[place]])
+    prove rankings_with(judging.size, ranking[place], place).has(ranking)
+  }
+
+  prove every project in 0..judging.size {
+    if project != holder {
+      any ranking in upsets {
+        ranking.get(place) == project
+          and contradictions(judging.verdicts, ranking) == row[project].contradicted
+      }
+    }
+  } by {
+    prove is_placing(judging.verdicts, judging.size, project, place, row[project])
+  }
+}
+
+// The harm to rule out: a prize is announced as safe, and then a few late verdicts overturn it.
+pub proof fn a_prize_outlasts_fewer_verdicts_than_its_margin(
+  judging: Judging,
+  prize_count: FinalistCount,
+  place: Int,
+  holder: Project,
+  added: [Verdict],
+  later: Judging,
+) {
+  spec summary = summarize(judging)
+
+  require 0 <= place < prize_count <= judging.size, adds(judging, added, later)
+  require decide(summary, place) == :settled(holder)
+
+  spec found = challenge(summary, placings(judging, prize_count)[place], holder)
+  claim if found is some(closest) and added.size < closest.margin {
+    decide(summarize(later), place) == :settled(holder)
+  }
+
+  spec best = best_rankings(judging.verdicts, judging.size)
+  challenge_is_the_closest(judging, prize_count, place, holder)
+  meaning.best_have_fewest(judging.verdicts, judging.size, summary.contradicted)
+  meaning.best_have_fewest(later.verdicts, later.size, summarize(later).contradicted)
+  costs_add_up(judging, added, later, best[0])
+  prove summarize(later).contradicted <= summary.contradicted + added.size
+  if found is some(closest) and added.size < closest.margin {
+    prove every ranking in best_rankings(later.verdicts, later.size) {
+      ranking.get(place) == holder
+    } by {
+      costs_add_up(judging, added, later, ranking)
+    }
+
+    settled_means_unanimous(later, place, holder)
+  }
+}
