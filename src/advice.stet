@@ -41,12 +41,7 @@ pub fn comparisons(stakes: Counts, size: FinalistCount) -> List<Comparison> {
     Comparison { rank: higher + 1, pair }
   })
 
-  prove listed.map(comparison => comparison.pair) == pairs
   prove listed.all_distinct(comparison => comparison.pair)
-  prove every pair: Pair {
-    listed.any(comparison => comparison.pair == pair) == pairs.has(pair)
-  }
-
   prove every comparison in listed {
     comparison.rank
       == 1 + listed.count(

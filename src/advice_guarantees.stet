@@ -2,9 +2,7 @@
 import ./advice { challenge, comparisons, settled_by }
 import ./guarantees { settled_means_unanimous }
 import ./judging { Judging, Verdict }
-import ./meaning {
-  all_rankings, best_rankings, contradictions, has_stake, is_above, is_ranking, rankings_with,
-}
+import ./meaning { all_rankings, best_rankings, contradictions, has_stake, is_above, is_ranking }
 import ./prizes { Pair, decide, is_pair }
 import ./rankings { count_stakes, is_placing, placings, summarize }
 import ./subsets { FinalistCount, Project, everyone, max_finalists }
@@ -53,8 +51,6 @@ proof fn stake_at_first_difference(
   require every earlier in 0..place { one[earlier] == other[earlier] }
   claim has_stake(one, prize_count, one[place], other[place])
 
-  prove one.has(other[place])
-
   if one.find(other[place]) is some(later) { meaning.above_by_place(one, place, later) }
 }
 
@@ -63,7 +59,6 @@ proof fn an_open_prize_lists_a_pair(judging: Judging, prize_count: FinalistCount
   claim not comparisons(count_stakes(judging, prize_count), judging.size).is_empty()
 
   spec best = best_rankings(judging.verdicts, judging.size)
-  meaning.best_have_fewest(judging.verdicts, judging.size, summarize(judging).contradicted)
   meaning.all_are_rankings(everyone(judging.size), max_finalists)
   spec one = best[0]
   meaning.ranking_size(everyone(judging.size), one)
@@ -73,8 +68,6 @@ proof fn an_open_prize_lists_a_pair(judging: Judging, prize_count: FinalistCount
     spec at = first_difference(one, other, place)
     stake_at_first_difference(judging.size, one, other, at, prize_count)
     stake_at_first_difference(judging.size, other, one, at, prize_count)
-    prove any_stake(judging, prize_count, one[at], other[at])
-    prove any_stake(judging, prize_count, other[at], one[at])
     listed_means_both_have_a_stake(judging, prize_count, Pair {
       first: min(one[at], other[at]),
       second: max(one[at], other[at]),
@@ -121,8 +114,6 @@ proof fn a_listed_pair_has_an_open_prize(
     if decide(summarize(judging), place) is :settled(holder) {
       settled_means_unanimous(judging, place, holder)
     }
-
-    prove decide(summarize(judging), place) == :open
   }
 }
 
@@ -306,7 +297,6 @@ pub proof fn challenge_is_the_closest(
   } by {
     meaning.ranking_size(everyone(judging.size), ranking)
     prove is_placing(judging.verdicts, judging.size, ranking[place], place, row[ranking[place]])
-    prove rankings_with(judging.size, ranking[place], place).has(ranking)
   }
 
   prove every project in 0..judging.size {

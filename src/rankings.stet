@@ -4,8 +4,8 @@ part placings, proofs/recurrence, proofs/counts, proofs/bounds, proofs/placings
 
 import ./judging { Judging, Verdict, group_losses_to, losses_to }
 import ./meaning {
-  above_needs_presence, all_rankings, best_rankings, contradictions, has_stake, is_above, is_in_top,
-  is_member, is_ranking, led_by_first, with_leader,
+  above_needs_presence, all_rankings, best_rankings, contradictions, has_stake, is_above, is_member,
+  is_ranking, led_by_first, with_leader,
 }
 import ./orders { Orders }
 import ./subsets {
@@ -81,7 +81,6 @@ pub fn count_stakes(judging: Judging, prize_count: FinalistCount) -> Counts {
     }
   } by {
     spec fewest = count_top_places(judging, prize_count).contradicted
-    meaning.best_have_fewest(judging.verdicts, judging.size, fewest)
     stake_is_counted(judging.verdicts, judging.size, fewest, prize_count, project, rival)
   }
 

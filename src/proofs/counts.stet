@@ -103,11 +103,6 @@ spec fn passed(
   earlier + answer(verdicts, best, without(subset, leader), question)
 }
 
-proof fn top_with_leader(leader: Int, ranking: [Int], project: Int, places: Int) {
-  claim is_in_top([leader] + ranking, project, places + 1)
-    == ((places >= 0 and project == leader) or is_in_top(ranking, project, places))
-}
-
 proof fn decided_once(subset: Subset, leader: Project, ranking: [Int], question: Question) {
   require has(subset, leader), is_ranking(ranking, without(subset, leader))
   claim Int(does([leader] + ranking, question))
@@ -115,7 +110,6 @@ proof fn decided_once(subset: Subset, leader: Project, ranking: [Int], question:
 
   meaning.ranking_size(without(subset, leader), ranking)
   if question.topic is :puts_above(higher, lower) {
-    top_with_leader(leader, ranking, higher, ranking.size - question.skipped)
     above_needs_presence(ranking, higher, lower)
     prove ranking.has(lower) == has(without(subset, leader), lower)
   }
@@ -419,9 +413,5 @@ proof fn pair_is_counted(
       .filter(ranking => contradictions(verdicts, ranking) == cost)
       .count(ranking => is_above(ranking, higher, lower))
 
-  prove every ranking in everything {
-    does(ranking, question) == is_above(ranking, higher, lower)
-  } by {
-    above_needs_presence(ranking, higher, lower)
-  }
+  prove every ranking in everything { does(ranking, question) == is_above(ranking, higher, lower) }
 }

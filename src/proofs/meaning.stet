@@ -172,7 +172,6 @@ pub proof fn above_by_place(ranking: [Int], high: Int, low: Int) {
   claim is_above(ranking, ranking[high], ranking[low]) == (high < low)
 
   if high > 0 and low > 0 { above_by_place(ranking[1..], high - 1, low - 1) }
-  above_needs_presence(ranking[1..], ranking[high], ranking[low])
 }
 
 // Returns the projects that a ranking has below its top `count` places.

@@ -49,7 +49,6 @@ proof fn order_with_leader(
 
   if not has(subset, leader) { return }
   spec question = Question { topic: :puts_above(higher, lower), skipped: 0 }
-  subsets.only_zero_is_empty(subset)
   meaning.all_are_rankings(rest, max_finalists)
   leader_is_no_better(verdicts, best, subset, leader)
   yes_with_leader(verdicts, subset, leader, all_rankings(rest), best[subset].contradicted, question)
@@ -60,8 +59,6 @@ proof fn order_with_leader(
     prove count_yes(verdicts, all_rankings(rest), rest_cost, question) == 0
   }
 
-  prove led_by_first(subset, leader + 1)
-    == led_by_first(subset, leader) + with_leader(leader, all_rankings(rest))
   order_is_counted(verdicts, best, subset, leader, higher, lower)
   order_is_counted(verdicts, best, subset, leader + 1, higher, lower)
   order_is_counted(verdicts, best, rest, max_finalists, higher, lower)
