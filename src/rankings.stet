@@ -121,6 +121,7 @@ fn count_top_places(judging: Judging, place_count: FinalistCount) -> Summary {
       recorded(summary, topic) == total(judging.verdicts, best, openings[..subset], 0, question)
     }
 
+    is_top_place = judging.size - size_of(subset) < place_count
     for leader in 0..max_finalists {
       invariant every topic: Topic {
         spec question = Question { topic, skipped }
@@ -129,8 +130,7 @@ fn count_top_places(judging: Judging, place_count: FinalistCount) -> Summary {
             + openings[subset] * decided(judging.verdicts, best, subset, leader, question)
       }
 
-      if judging.size - size_of(subset) >= place_count { continue }
-      if not can_lead(judging, best, subset, leader) { continue }
+      if not is_top_place or not can_lead(judging, best, subset, leader) { continue }
       proof partial_sums_fit(judging.verdicts, best, openings, subset, leader)
       proof share_fits(judging.verdicts, best, openings, subset, leader)
       proof subsets.fits_within(subset, judging.size)
