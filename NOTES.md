@@ -34,7 +34,5 @@ None.
 - Stray quotes that don't pair up into well-formed CSV get the message for malformed CSV. It gives the line of the quote that's out of place, which may be below the one where the row begins.
 - These are errors: text that isn't UTF-8, malformed CSV, a blank name, a name with a control character (which includes one that overrides, embeds or isolates the direction of text), a project that beats itself, a seventeenth finalist, a finalist listed twice, and having no finalists at all.
 - A header with no verdicts is accepted if there's a list of finalists. Every ranking is then best.
-- `--next` prints the whole report, and then the comparisons and the margins, for the prizes that `--prizes` sets. With sixteen finalists it answers within two seconds.
-- A project's stake against a rival is the number of best rankings in which it holds a prize and is above that rival. A pair is listed if both stakes are above zero. Pairs are ranked by their smaller stake, and those that tie share a rank.
-- A settled prize's margin is how many more verdicts than a best ranking the best of the rankings that give it to another project contradict. Its challengers are all who hold the place in those.
+- With sixteen finalists, `--next` answers within two seconds.
 - A project called Winner and one called Loser are listed as a comparison like any other pair, for the sake of rule 12. By rule 8, a verdict between them can't be added until one is renamed.

@@ -1,6 +1,6 @@
 # Prizes the Judging Supports
 
-`prizes` takes hackathon judges' head-to-head verdicts on up to sixteen finalists, and counts the *best rankings*: all those that contradict the fewest verdicts. It shows how often each project holds each place, which prizes are settled, and which pair of projects the best rankings divide on most evenly.
+`prizes` takes hackathon judges' head-to-head verdicts on up to sixteen finalists, and counts the *best rankings*: all those that contradict the fewest verdicts. It shows how often each project holds each place, which prizes are settled, and which pair of projects the best rankings divide on most evenly. With `--next`, it also says where to send the judges, and how safe each settled prize is.
 
 ## Running it
 Build it with `stet build -o tmp/prizes`. The verdicts are CSV, with one on each row, under a header that has the columns `winner` and `loser`. Other columns are ignored. Blank lines, and rows whose cells are all blank, are skipped whatever their width, even above the header. They still count as lines in messages.
@@ -38,8 +38,33 @@ Write every name out, since ditto marks don't repeat the row above. A name that'
 - With no file, it reads standard input.
 - `--prizes N` gives prizes to the top N places. The default is three.
 - `--finalists FILE` lists the finalists, one on each line. Without it, they're the projects that the verdicts name, so a project that nobody judged is left out, and a misspelled name counts as another project. With it, the first is ranked and the second is refused.
+- `--next`, or `-n`, adds the comparisons and the margins that are explained below.
 
 It exits with 0 after a report, whether or not the prizes are settled. It exits with 1 for a mistake in the input, 2 for a wrong option or a file that can't be read, and 3 if the report can't be written.
+
+## Where to send the judges next
+The most evenly divided pair may be two projects that can win nothing. `--next` prints the whole report, and then two more parts, for the prizes that `--prizes` sets.
+
+    $ tmp/prizes --next examples/verdicts.csv | tail -9
+    Comparisons that bear on an open prize
+    1. Beacon (2) or Drift (1)
+        A win for Beacon settles 2nd for Beacon
+        A win for Drift settles 2nd for Drift, 3rd for Beacon
+    1. Cinder (1) or Drift (2)
+        A win for Cinder settles 2nd for Beacon, 3rd for Cinder
+
+    Margins of the settled prizes
+    1st: Atlas, margin 1, challenged by Beacon or Cinder or Drift
+
+**Stakes.** A project's *stake* against a rival is the number of best rankings in which it holds a prize and is somewhere above that rival. It's the number after its name.
+- A pair is listed if both of its stakes are above zero. If none is, every prize is settled.
+- Pairs are ranked by their smaller stake, largest first. Those that tie share a rank, as in 1, 1, 3, and are in the order of their names.
+- Under a pair are the open prizes that one more win for either project would settle, perhaps for a third project. A win that would settle nothing has no line. Each line is about that one verdict, so run the command again after adding it.
+
+**Margins.** Of all the rankings that give a settled prize to another project, take those that contradict the fewest verdicts. The prize's *margin* is how many more they contradict than a best ranking does, and its *challengers* are all who hold the place in any of them.
+- The prize stays with its project after any further verdicts that are fewer than its margin. So with a margin of 1, it may hang on a single verdict.
+- That holds only for these finalists. Without `--finalists`, a verdict that names a new project changes the field.
+- A challenger may hold another prize today. A single finalist is `unopposed`.
 
 ## Which names match
 Names are one project if they differ only in case, the amount or kind of space around their words, invisible characters, how an accent was typed, or whether their quotes are straight or curly. `‘` and `’` match `'`, and `“` and `”` match `"`, so `Bo’s App` is `Bo's App`.
@@ -76,6 +101,13 @@ Judges' sheets can be joined end to end, in any order, with their headers left i
 - The pairs that are chosen are exactly those that the best rankings divide on most evenly, each of them once. There are none just when there's only one best ranking, so an open prize always comes with a pair.
 - Entry order and names never break a tie. The count sees only a number for each project. If the projects are numbered another way and the verdicts come in another order, each project keeps its counts, its prizes and its pairs.
 
+**The advice** of `--next`, for the same verdicts and any number of prizes. The claims are in src/advice_guarantees.stet, src/advice.stet, src/placings.stet and src/rankings.stet.
+- The stakes are exact. The pairs that are chosen are just those with both stakes above zero, each of them once. A pair's rank is one more than the number of pairs whose smaller stake is larger.
+- Some pair is chosen exactly when some prize is open.
+- For either winner of such a pair, the prizes that the win is found to settle are exactly those that are newly settled once that verdict is added, and for the same projects.
+- The margins and the challengers are exact, and a prize is unopposed just when there's one finalist.
+- A settled prize stays settled, for the same project, after any further verdicts on these finalists that are fewer than its margin.
+
 **The reading,** in src/input.stet. These don't cover how a row is split into cells, which columns are used, which names match, or which rows count as headers, as empty or as joined by stray quotes.
 - A row that's accepted gives a verdict unless it's taken for a header or is empty. The winner is the project in the winner's column, and the loser is a different one, in the loser's.
 - Once the first header is found, an empty row of any width changes no finalist, and is refused only if it's taken for joined rows. Looking past empty rows for that header is only tested.
@@ -85,6 +117,8 @@ Judges' sheets can be joined end to end, in any order, with their headers left i
 
 ## What's only tested
 - **Putting the results into the report.** src/main.tests draws verdicts on up to six finalists, runs the command, and compares its whole output with a report that's written from a list of every ranking. src/report.tests compares some fields of eight to sixteen in the same way.
+- **Putting the advice into words,** and the order of the pairs and the challengers. The same test in src/main.tests runs `--next` too. Its model finds what a win settles by adding the verdict and listing every ranking again.
+- That `--next` answers within two seconds. test/run.sh times it on sixteen finalists when every ranking is best.
 - **The rest of the reading:** splitting the CSV, recognizing a header, an empty row or joined rows, finding the columns, collecting every row's verdict, matching names and choosing their spellings, and which rows are refused. src/sheets.tests draws sheets, and checks that joined sheets give the report of one sheet, that no header is counted, that no verdict is lost or read backwards, that a bad row is refused with its line, that ditto marks are refused, that stray quotes never join two whole rows, that curly quotes change only a name's spelling, and that a blank row changes only the line numbers.
 - That the printed report is the same when the rows are reordered, and says the same when the projects are renamed.
 - The options, the messages and the exit codes.
