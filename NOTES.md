@@ -1,23 +1,25 @@
 # Notes
 
 ## Open questions about the spec
-None.
+**Should `--top N` ever cut through a tie?** Its ticket asks for only N comparisons. But where the Nth shares its rank with the next, only their names could choose which to show, and rule 5 forbids that. So all that tie with the Nth are shown, and the list can be longer than N. Early in the judging it can be much longer: with sixteen finalists and no verdicts, `--top 1` shows all 120 pairs. A list that's never longer than N would need an exception to rule 5, or would have to drop the whole tie, which can leave nothing to show while a prize is open.
 
 ## Rules that must always hold
 1. The best rankings contradict as few verdicts as any ranking can, and each of them is counted once.
 2. The count for a project and a place is the number of best rankings that put it there. So each project's counts sum to the number of best rankings.
 3. A prize is declared settled when every best ranking gives it to the same project, and never otherwise.
 4. No pair divides the best rankings more evenly than the one that's named.
-5. Entry order and project names never break a tie.
+5. Entry order and project names never break a tie. That includes a tie for the last of the comparisons that `--top` shows.
 6. Every verdict counts once. If one can't be understood, there's an error and no result.
 7. Sheets with the same columns, joined in any order, give the same report as one sheet that has all their verdicts.
 8. A header, which is a row that has both headings, is never counted as a verdict. No verdict is ever read backwards from the header above it.
 9. Below the first header, two lines that were each typed as a whole row are never read as one, wherever quotes fall in them. A line with too few commas to be a row is part of the note.
 10. In well-formed CSV, typing a name's quotes straight or curly never changes a count or a prize.
 11. Adding a blank row between any two rows never changes the report. The one exception is a row of several lines that's refused for the sake of rule 9.
-12. With `--next`, some comparison is listed exactly when some prize is open.
+12. With `--next` or `--top`, some comparison is listed exactly when some prize is open.
 13. What a win is said to settle is exactly what the report newly settles once that verdict is added.
 14. A settled prize stays settled, for the same project, after any further verdicts on these finalists that are fewer than its margin.
+15. No comparison that `--top` leaves out ranks higher than one that it shows.
+16. The comparisons that `--top` shows, and the number that it says are left out, add up to the number that `--next` lists.
 
 ## Other rules
 - The most evenly divided pair is chosen from all pairs, even those with no bearing on a prize. If several tie, all of them are named.
@@ -34,5 +36,5 @@ None.
 - Stray quotes that don't pair up into well-formed CSV get the message for malformed CSV. It gives the line of the quote that's out of place, which may be below the one where the row begins.
 - These are errors: text that isn't UTF-8, malformed CSV, a blank name, a name with a control character (which includes one that overrides, embeds or isolates the direction of text), a project that beats itself, a seventeenth finalist, a finalist listed twice, and having no finalists at all.
 - A header with no verdicts is accepted if there's a list of finalists. Every ranking is then best.
-- With sixteen finalists, `--next` answers within two seconds.
+- With sixteen finalists, `--next` and `--top` answer within two seconds.
 - A project called Winner and one called Loser are listed as a comparison like any other pair, for the sake of rule 12. By rule 8, a verdict between them can't be added until one is renamed.
