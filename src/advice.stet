@@ -7,6 +7,9 @@ import ./subsets { FinalistCount, Project }
 // A pair that bears on an open prize. Ranks start at 1.
 pub data Comparison { rank: Int, pair: Pair }
 
+// The comparisons to show, and how many others there are.
+pub data Shortlist { shown: List<Comparison>, left_out: Int }
+
 // The closest case for giving a settled prize to another project.
 pub data Challenge {
   margin: Int,                 // how many more verdicts it contradicts than a best ranking
@@ -51,6 +54,13 @@ pub fn comparisons(stakes: Counts, size: FinalistCount) -> List<Comparison> {
 
   listed.sort_by(comparison => (comparison.rank, comparison.pair.first, comparison.pair.second))
   listed
+}
+
+// Keeps the `top` highest-ranked comparisons, or all of them if it's none. Any that tie with the
+// last of those are kept too, since only a name or the entry order could choose among them.
+pub fn shortlist(listed: [Comparison], top: Int?) -> Shortlist {
+  shown = listed.filter(comparison => top is not some(last_rank) or comparison.rank <= last_rank)
+  Shortlist { shown, left_out: listed.size - shown.size }
 }
 
 // Returns who would get a prize that's open now, if one more verdict would settle it. `placings`

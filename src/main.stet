@@ -8,8 +8,10 @@ import ./report
 import ./subsets { max_finalists }
 
 const default_prizes = 3
+const max_pairs = max_finalists * (max_finalists - 1) / 2
 
 type PrizeCount = Int where 1 <= it <= max_finalists
+type PairCount = Int where 1 <= it <= max_pairs
 
 // Shows which prizes the judges' verdicts settle, and which pair of projects to compare next.
 data Options {
@@ -17,13 +19,15 @@ data Options {
   prizes: PrizeCount?,   // how many of the top places win a prize, 3 by default
   finalists: cli.File?,  // one name on each line (default: those that the verdicts name)
   next: Bool,            // also list the comparisons to make next, and the settled prizes' margins
+  top: PairCount?,       // like --next, with only the top N comparisons and any that tie with them
 }
 
 Options is cli.Cli {
   verdicts as "VERDICTS",
   prizes as "-p --prizes N",
   finalists as "-f --finalists FILE",
-  next as "-n --next"
+  next as "-n --next",
+  top as "-t --top N"
 }
 
 // The ways that a run can fail. Each one holds the message for the user.
@@ -71,7 +75,8 @@ fn run(options: Options) {
     fail Failure.bad_usage("--prizes is {prizes}, but there are only {finalists} places")
   }
 
-  io.write_stdout(report.render(contest, prizes, with_advice: options.next)) catch e {
+  with_advice = options.next or options.top is not none
+  io.write_stdout(report.render(contest, prizes, with_advice, options.top)) catch e {
     fail Failure.write_failed("the report is incomplete: {e}")
   }
 }

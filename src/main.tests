@@ -407,6 +407,113 @@ test "--next has the same errors and exit codes" with scenarios {
   })
 }
 
+// Expects `--top` to print the usual report, a blank line and then `advice`.
+fn expect_top(top: Int, options: Str, sheet: Str, advice: Str) {
+  stdout = "{run_command(options, input: sheet).stdout}\n{advice}"
+  for command in ["--top {top}", "-t {top}", "--next -t {top}", "--top {top} -n"] {
+    expect run_command("{command} {options}", input: sheet) == CommandResult { stdout }
+  }
+}
+
+fn expect_same_as_next(top: Int, options: Str, sheet: Str) {
+  expect run_command("--top {top} {options}", input: sheet)
+    == CommandResult { stdout: run_command("--next {options}", input: sheet).stdout }
+}
+
+// Its comparisons are ranked 1, 2, 3 and 3.
+const four_comparisons = """
+  winner,loser
+  Flint,Drift
+  Cinder,Echo
+  Echo,Cinder
+  Flint,Echo
+  Atlas,Beacon
+  Echo,Drift
+  Flint,Atlas
+  Echo,Drift
+  Drift,Cinder
+
+  """
+
+test "--top shortens only the list of comparisons, and says how many are left out" with scenarios {
+  with_tool(() => {
+    expect_top(1, "", four_comparisons, """
+      Comparisons that bear on an open prize
+      1. Atlas (4) or Echo (6)
+          A win for Atlas settles 2nd for Atlas
+          A win for Echo settles 2nd for Echo
+      Comparisons not shown: 3
+
+      Margins of the settled prizes
+      1st: Flint, margin 1, challenged by Atlas or Beacon or Cinder or Echo
+
+      """)
+    expect_top(2, "", four_comparisons, """
+      Comparisons that bear on an open prize
+      1. Atlas (4) or Echo (6)
+          A win for Atlas settles 2nd for Atlas
+          A win for Echo settles 2nd for Echo
+      2. Atlas (7) or Drift (3)
+          A win for Drift settles 2nd for Echo, 3rd for Drift
+      Comparisons not shown: 2
+
+      Margins of the settled prizes
+      1st: Flint, margin 1, challenged by Atlas or Beacon or Cinder or Echo
+
+      """)
+  })
+}
+
+test "--top shows a tie whole, even if that makes more than were asked for" with scenarios {
+  top = each(1, 2)
+  with_tool(() => {
+    expect_top(
+      top,
+      "",
+      "winner,loser\nAtlas,Beacon\nAtlas,Cinder\nDrift,Cinder\n",
+      """
+        Comparisons that bear on an open prize
+        1. Atlas (3) or Drift (2)
+            A win for Atlas settles 1st for Atlas
+            A win for Drift settles 1st for Drift, 2nd for Atlas
+        1. Beacon (3) or Cinder (2)
+            A win for Cinder settles 3rd for Cinder
+        Comparisons not shown: 1
+
+        """,
+    )
+  })
+}
+
+test "--top prints just what --next does when nothing is left out" with scenarios {
+  settled = "winner,loser\nAtlas,Beacon\nAtlas,Beacon\nBeacon,Cinder\nCinder,Drift\nCinder,Echo\n"
+  with_tool(() => {
+    write_file("finalists.txt", "Drift\nCinder\nBeacon\nAtlas\n")
+    expect_same_as_next(4, "", four_comparisons)
+    expect_same_as_next(3, "", four_comparisons)  // The fourth ties with the third.
+    expect_same_as_next(1, "", settled)
+    expect_same_as_next(
+      120,
+      "--prizes 2 --finalists finalists.txt",
+      "winner,loser\nAtlas,Beacon\nBeacon,Cinder\n",
+    )
+  })
+}
+
+test "--top takes only a whole number from 1 to 120" with scenarios {
+  wrong = each("0", "121", "-1", "1.5", "two", "99999999999999999999", "")
+  with_tool(() => {
+    result = run_command("--top {wrong}", input: "winner,loser\nAtlas,Beacon\n")
+    expect result.exit_code == 2 and result.stdout == "" and result.stderr.contains("--top")
+  })
+}
+
+test "the help lists --top" with scenarios {
+  with_tool(() => {
+    expect run_command("--help").stdout.contains("  -t, --top N  ")
+  })
+}
+
 // These are in the order of their names, which isn't the order of their bytes.
 table Entrant | usual: Str   | shouted: Str {
   atlas       | "atlas"      | "ATLAS"

@@ -6,7 +6,13 @@ import ./judging { Verdict }
 import ./prizes { Pair }
 import ./rankings { Counts, Placing, Summary }
 
-pub fn render(contest: Contest, prize_count: Int, with_advice: Bool = false) -> Text {
+// `top` shortens the advice's list of comparisons.
+pub fn render(
+  contest: Contest,
+  prize_count: Int,
+  with_advice: Bool = false,
+  top: Int? = none,
+) -> Text {
   require 1 <= prize_count <= contest.names.size
 
   summary = rankings.summarize(contest.judging)
@@ -20,7 +26,7 @@ pub fn render(contest: Contest, prize_count: Int, with_advice: Bool = false) -> 
   if with_advice {
     placings = rankings.placings(contest.judging, prize_count)
     stakes = rankings.count_stakes(contest.judging, prize_count)
-    sections.push(comparison_list(contest.names, summary, stakes, placings))
+    sections.push(comparison_list(contest.names, summary, stakes, placings, top))
     if margin_list(contest.names, summary, placings) is some(margins) { sections.push(margins) }
   }
 
@@ -113,6 +119,7 @@ fn comparison_list(
   summary: Summary,
   stakes: Counts,
   placings: [List<Placing>],
+  top: Int?,
 ) -> Text {
   require placings.size <= names.size == summary.size
   require placings.all(row => row.size == names.size)
@@ -122,8 +129,9 @@ fn comparison_list(
     return "No comparison is needed, since every prize is settled.\n"
   }
 
+  shortlist = advice.shortlist(comparisons, top)
   var text = "Comparisons that bear on an open prize\n"
-  for comparison in comparisons {
+  for comparison in shortlist.shown {
     Pair { first, second } = comparison.pair
     first_stake = "{names[first]} ({stakes[first][second].with_commas()})"
     second_stake = "{names[second]} ({stakes[second][first].with_commas()})"
@@ -132,6 +140,7 @@ fn comparison_list(
     text.add(win_line(names, summary, placings, Verdict { winner: second, loser: first }))
   }
 
+  if shortlist.left_out > 0 { text.add("Comparisons not shown: {shortlist.left_out}\n") }
   text
 }
 
