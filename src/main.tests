@@ -500,6 +500,30 @@ test "--top prints just what --next does when nothing is left out" with scenario
   })
 }
 
+test "--top shows three of the 25 comparisons among sixteen finalists" with scenarios {
+  rows = """
+    P09,P12 P09,P15 P01,P06 P11,P15 P06,P09 P01,P08 P03,P06 P12,P09 P15,P06 P14,P12 P12,P13 P14,P12
+    P13,P06 P11,P15 P05,P16 P11,P12 P15,P06 P08,P15 P14,P11 P15,P06 P13,P09 P05,P10 P05,P14 P09,P16
+    P03,P13 P01,P15 P01,P04 P05,P02 P04,P13 P04,P09 P07,P02 P01,P02 P04,P06 P02,P03 P01,P16 P01,P06
+    P06,P12 P01,P07 P03,P08 P01,P06 P05,P04 P01,P05 P02,P15 P14,P13 P08,P05 P03,P11 P01,P04 P05,P09
+    """
+  sheet = "winner,loser\n{rows.replace(" ", "\n")}\n"
+  with_tool(() => {
+    stdout = run_command("", input: sheet).stdout + """
+
+      Comparisons that bear on an open prize
+      1. P05 (65,816) or P08 (69,028)
+          A win for P05 settles 1st for P01
+      2. P03 (65,314) or P05 (74,864)
+          A win for P05 settles 1st for P01
+      3. P07 (71,316) or P08 (63,808)
+      Comparisons not shown: 22
+
+      """
+    expect run_command("--top 3", input: sheet) == CommandResult { stdout }
+  })
+}
+
 test "--top takes only a whole number from 1 to 120" with scenarios {
   wrong = each("0", "121", "-1", "1.5", "two", "99999999999999999999", "")
   with_tool(() => {
@@ -552,6 +576,7 @@ test "the report is the one that a list of every ranking gives" (
   draws: Draws,
   roster_start: List<Typed>?,
   prize_draw: u8?,
+  top_draw: u8,
 ) with scenarios {
   rows = draws.filter(((winner, loser)) => winner.entrant != loser.entrant)
   mentions = rows.flat_map(((winner, loser)) => [winner, loser])
@@ -575,7 +600,10 @@ test "the report is the one that a list of every ranking gives" (
   prizes = if prize_draw is some(draw) { Int(draw) % names.size + 1 } else { min(3, names.size) }
   stdout =
     expected_report(names, listed, verdicts, model.best_rankings(names.size, verdicts), prizes)
-  advice = Field { names, listed, verdicts, prizes }.expected_advice()
+  field = Field { names, listed, verdicts, prizes }
+  advice = field.expected_advice()
+  top = Int(top_draw) % (names.size * (names.size - 1) / 2 + 1) + 1  // up to one past the pairs
+  short_advice = field.expected_advice(top)
 
   lines = rows.map(((winner, loser)) => "\"{loser.text()}\",Ann,\"{winner.text()}\"\n")
   var command = "verdicts.csv"
@@ -586,5 +614,6 @@ test "the report is the one that a list of every ranking gives" (
     write_file("finalists.txt", finalists.map(typed => typed.text()).join("\n"))
     expect run_command(command) == CommandResult { stdout }
     expect run_command("{command} --next") == CommandResult { stdout: stdout + advice }
+    expect run_command("{command} --top {top}") == CommandResult { stdout: stdout + short_advice }
   })
 }

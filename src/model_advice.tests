@@ -1,5 +1,5 @@
-// What `--next` adds to the report, written from the ticket's words. Like the model, it calls none
-// of the program's code.
+// What `--next` and `--top` add to the report, written from the tickets' words. Like the model, it
+// calls none of the program's code.
 import ./model
 import ./model_report { ordinals }
 
@@ -26,7 +26,7 @@ fn Field.win_lines(self, best: [List<Int>], winner: Int, loser: Int) -> List<Tex
   ["    A win for {@names[winner]} settles {awards.join(", ")}"]
 }
 
-fn Field.comparison_lines(self) -> List<Text> {
+fn Field.comparison_lines(self, top: Int?) -> List<Text> {
   best = model.best_rankings(@names.size, @verdicts)
   projects = @projects()
   var pairs = List<(Int, List<Text>)>()
@@ -45,13 +45,16 @@ fn Field.comparison_lines(self) -> List<Text> {
     return ["No comparison is needed, since every prize is settled."]
   }
 
-  var lines: List<Text> = ["Comparisons that bear on an open prize"], rank = 1
+  var lines: List<Text> = ["Comparisons that bear on an open prize"], shown = 0
   for level in reverse 1..=best.size {
+    // Names never break a tie, so the list can only stop between levels.
+    if top is some(wanted) and shown >= wanted { break }
     tied = pairs.filter(((smaller, _)) => smaller == level)
-    for (_, entry) in tied { lines += ["{rank}. {entry[0]}"] + entry[1..] }
-    rank += tied.size
+    for (_, entry) in tied { lines += ["{shown + 1}. {entry[0]}"] + entry[1..] }
+    shown += tied.size
   }
 
+  if shown < pairs.size { lines.push("Comparisons not shown: {pairs.size - shown}") }
   lines
 }
 
@@ -76,6 +79,6 @@ fn Field.margin_lines(self) -> List<Text> {
   if lines.is_empty() { lines } else { ["", "Margins of the settled prizes"] + lines }
 }
 
-pub fn Field.expected_advice(self) -> Text {
-  "\n{(@comparison_lines() + @margin_lines()).join("\n")}\n"
+pub fn Field.expected_advice(self, top: Int? = none) -> Text {
+  "\n{(@comparison_lines(top) + @margin_lines()).join("\n")}\n"
 }

@@ -24,6 +24,20 @@ awk 'BEGIN {
 echo winner,loser | timeout 2 "$PROGRAM" --next --finalists finalists > out
 cmp expected out
 
+# Only their names could choose among those pairs, so --top leaves none of them out.
+echo winner,loser | timeout 2 "$PROGRAM" --top 1 --finalists finalists > out
+cmp expected out
+
+# After one verdict, the 91 pairs of unjudged projects tie for the top. Then come P01's 14 pairs with
+# them, and then P02's 14.
+printf 'winner,loser\nP01,P02\n' > one.csv
+"$PROGRAM" --top 91 --finalists finalists one.csv > out
+test "$(grep -cE '^[0-9]+\. ' out)" = 91
+expect_line 'Comparisons not shown: 28'
+"$PROGRAM" --top 92 --finalists finalists one.csv > out
+test "$(grep -cE '^[0-9]+\. ' out)" = 105
+expect_line 'Comparisons not shown: 14'
+
 # It's most work with a prize for every place. A stake is then half of all the rankings.
 echo winner,loser | "$PROGRAM" --next --prizes 16 --finalists finalists > out
 test "$(grep -cE '^1\. P[0-9]+ \(10,461,394,944,000\) or P[0-9]+ \(10,461,394,944,000\)$' out)" = 120
