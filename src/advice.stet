@@ -59,6 +59,15 @@ pub fn comparisons(stakes: Counts, size: FinalistCount) -> List<Comparison> {
 // Keeps the `top` highest-ranked comparisons, or all of them if it's none. Any that tie with the
 // last of those are kept too, since only a name or the entry order could choose among them.
 pub fn shortlist(listed: [Comparison], top: Int?) -> Shortlist {
+  claim never panics
+  claim terminates
+  claim result.shown == match top {
+    some(wanted) => listed.filter(comparison => comparison.rank <= wanted)
+    none => listed
+  }
+
+  claim result.shown.size + result.left_out == listed.size
+
   shown = listed.filter(comparison => top is not some(last_rank) or comparison.rank <= last_rank)
   Shortlist { shown, left_out: listed.size - shown.size }
 }

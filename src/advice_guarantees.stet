@@ -1,10 +1,10 @@
-// What the organizers rely on when they use `--next`, from the verdicts to the advice.
-import ./advice { challenge, comparisons, settled_by }
+// What the organizers rely on when they use `--next` or `--top`, from the verdicts to the advice.
+import ./advice { challenge, comparisons, settled_by, shortlist, smaller_stake }
 import ./guarantees { settled_means_unanimous }
 import ./judging { Judging, Verdict }
 import ./meaning { all_rankings, best_rankings, contradictions, has_stake, is_above, is_ranking }
 import ./prizes { Pair, decide, is_pair }
-import ./rankings { count_stakes, is_placing, placings, summarize }
+import ./rankings { Counts, count_stakes, is_placing, placings, summarize }
 import ./subsets { FinalistCount, Project, everyone, max_finalists }
 
 spec fn any_stake(judging: Judging, prize_count: Int, project: Int, rival: Int) -> Bool {
@@ -137,6 +137,53 @@ pub proof fn listed_exactly_when_open(judging: Judging, prize_count: FinalistCou
     a_listed_pair_has_an_open_prize(
       judging, prize_count, comparison.pair.first, comparison.pair.second,
     )
+  }
+}
+
+// The harm to rule out: the judges never hear of a pair that matters as much as one that they're
+// sent to. The inequalities are strict, so a name never chooses between two that tie.
+pub proof fn those_left_out_rank_lower(stakes: Counts, size: FinalistCount, top: Int) {
+  spec listed = comparisons(stakes, size)
+  spec shown = shortlist(listed, top).shown
+  claim every kept in shown {
+    every other in listed {
+      shown.has(other)
+        or (other.rank > kept.rank
+          and smaller_stake(stakes, other.pair) < smaller_stake(stakes, kept.pair))
+    }
+  }
+}
+
+// The list has as many as were asked for, if there are that many, and only a tie makes it longer.
+pub proof fn shows_as_many_as_asked(stakes: Counts, size: FinalistCount, top: Int) {
+  require top >= 1
+
+  spec listed = comparisons(stakes, size)
+  spec shown = shortlist(listed, top).shown
+  claim shown.size >= min(top, listed.size)
+  claim every kept in shown { shown.count(other => other.rank < kept.rank) < top }
+
+  // Whatever ranks above the best of those left out is shown, and there are `top` or more of them.
+  spec left_out = listed.filter(comparison => comparison.rank > top)
+  if left_out.max_by(comparison => smaller_stake(stakes, comparison.pair)) is some(best) {
+    spec stake = smaller_stake(stakes, best.pair)
+    prove listed.count(other => smaller_stake(stakes, other.pair) > stake) >= top
+    prove every other in listed {
+      if smaller_stake(stakes, other.pair) > stake { other.rank <= top }
+    }
+
+    prove shown.size >= top
+  } else {
+    prove shown.size == listed.size
+  }
+
+  prove every kept in shown { shown.count(other => other.rank < kept.rank) < top } by {
+    spec kept_stake = smaller_stake(stakes, kept.pair)
+    prove every other in listed {
+      if other.rank < kept.rank { smaller_stake(stakes, other.pair) > kept_stake }
+    }
+
+    prove listed.count(other => other.rank < kept.rank) < kept.rank
   }
 }
 
