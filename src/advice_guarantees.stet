@@ -167,14 +167,11 @@ pub proof fn shows_as_many_as_asked(stakes: Counts, size: FinalistCount, top: In
   spec left_out = listed.filter(comparison => comparison.rank > top)
   if left_out.max_by(comparison => smaller_stake(stakes, comparison.pair)) is some(best) {
     spec stake = smaller_stake(stakes, best.pair)
-    prove listed.count(other => smaller_stake(stakes, other.pair) > stake) >= top
     prove every other in listed {
       if smaller_stake(stakes, other.pair) > stake { other.rank <= top }
     }
 
     prove shown.size >= top
-  } else {
-    prove shown.size == listed.size
   }
 
   prove every kept in shown { shown.count(other => other.rank < kept.rank) < top } by {
@@ -182,8 +179,6 @@ pub proof fn shows_as_many_as_asked(stakes: Counts, size: FinalistCount, top: In
     prove every other in listed {
       if other.rank < kept.rank { smaller_stake(stakes, other.pair) > kept_stake }
     }
-
-    prove listed.count(other => other.rank < kept.rank) < kept.rank
   }
 }
 
