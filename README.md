@@ -39,6 +39,7 @@ Write every name out, since ditto marks don't repeat the row above. A name that'
 - `--prizes N` gives prizes to the top N places. The default is three.
 - `--finalists FILE` lists the finalists, one on each line. Without it, they're the projects that the verdicts name, so a project that nobody judged is left out, and a misspelled name counts as another project. With it, the first is ranked and the second is refused.
 - `--next`, or `-n`, adds the comparisons and the margins that are explained below.
+- `--top N`, or `-t N`, does the same, but shows only the N highest-ranked comparisons, and any that tie with them. N is from 1 to 120.
 
 It exits with 0 after a report, whether or not the prizes are settled. It exits with 1 for a mistake in the input, 2 for a wrong option or a file that can't be read, and 3 if the report can't be written.
 
@@ -65,6 +66,21 @@ The most evenly divided pair may be two projects that can win nothing. `--next` 
 - The prize stays with its project after any further verdicts that are fewer than its margin. So with a margin of 1, it may hang on a single verdict.
 - That holds only for these finalists. Without `--finalists`, a verdict that names a new project changes the field.
 - A challenger may hold another prize today. A single finalist is `unopposed`.
+
+## Showing only the top few
+With sixteen finalists, there can be far more comparisons than judges to make them. `--top N` prints what `--next` prints, with that list cut short. It turns `--next` on by itself. The report above the list and the margins below it stay whole.
+
+    $ printf 'winner,loser\nAtlas,Beacon\nAtlas,Cinder\nDrift,Cinder\n' | tmp/prizes --top 2 | tail -7
+    Comparisons that bear on an open prize
+    1. Atlas (3) or Drift (2)
+        A win for Atlas settles 1st for Atlas
+        A win for Drift settles 1st for Drift, 2nd for Atlas
+    1. Beacon (3) or Cinder (2)
+        A win for Cinder settles 3rd for Cinder
+    Comparisons not shown: 1
+
+- A comparison that's shown keeps its rank, its stakes and the lines under it. The last line is only there if some are left out.
+- **A tie is never cut, so there can be more than N.** Only their names could choose among tied pairs, and names never break a tie. So every comparison whose rank is N or better is shown, and `--top 1` prints the same two here. With no verdicts yet, every pair ties and all are shown.
 
 ## Which names match
 Names are one project if they differ only in case, the amount or kind of space around their words, invisible characters, how an accent was typed, or whether their quotes are straight or curly. `‘` and `’` match `'`, and `“` and `”` match `"`, so `Bo’s App` is `Bo's App`.
@@ -107,6 +123,8 @@ Judges' sheets can be joined end to end, in any order, with their headers left i
 - For either winner of such a pair, the prizes that the win is found to settle are exactly those that are newly settled once that verdict is added, and for the same projects.
 - The margins and the challengers are exact, and a prize is unopposed just when there's one finalist.
 - A settled prize stays settled, for the same project, after any further verdicts on these finalists that are fewer than its margin.
+- `--top N` keeps just the pairs whose rank is N or better, with their ranks and in their order. Each pair that's left out has a worse rank, and its smaller stake is less, than every pair that's kept. So no tie is cut.
+- It keeps at least N pairs, or all of them if there are fewer, and only a tie for the last rank makes it keep more. Those that are kept and the number left out add up to the number that `--next` chooses. Printing them is only tested.
 
 **The reading,** in src/input.stet. These don't cover how a row is split into cells, which columns are used, which names match, or which rows count as headers, as empty or as joined by stray quotes.
 - A row that's accepted gives a verdict unless it's taken for a header or is empty. The winner is the project in the winner's column, and the loser is a different one, in the loser's.
@@ -117,8 +135,8 @@ Judges' sheets can be joined end to end, in any order, with their headers left i
 
 ## What's only tested
 - **Putting the results into the report.** src/main.tests draws verdicts on up to six finalists, runs the command, and compares its whole output with a report that's written from a list of every ranking. src/report.tests compares some fields of eight to sixteen in the same way.
-- **Putting the advice into words,** and the order of the pairs and the challengers. The same test in src/main.tests runs `--next` too. Its model finds what a win settles by adding the verdict and listing every ranking again.
-- That `--next` answers within two seconds. test/run.sh times it on sixteen finalists when every ranking is best.
+- **Putting the advice into words,** and the order of the pairs and the challengers. The same test in src/main.tests runs `--next` and `--top` too. Its model finds what a win settles by adding the verdict and listing every ranking again.
+- That `--next` and `--top` answer within two seconds. test/run.sh times them on sixteen finalists when every ranking is best.
 - **The rest of the reading:** splitting the CSV, recognizing a header, an empty row or joined rows, finding the columns, collecting every row's verdict, matching names and choosing their spellings, and which rows are refused. src/sheets.tests draws sheets, and checks that joined sheets give the report of one sheet, that no header is counted, that no verdict is lost or read backwards, that a bad row is refused with its line, that ditto marks are refused, that stray quotes never join two whole rows, that curly quotes change only a name's spelling, and that a blank row changes only the line numbers.
 - That the printed report is the same when the rows are reordered, and says the same when the projects are renamed.
 - The options, the messages and the exit codes.
