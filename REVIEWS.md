@@ -1,0 +1,33 @@
+# Reviews
+
+## 2027-01-07, after `--top` was added
+One small bug was found, in matching names. None was found in the count or the advice.
+
+### What was tried
+- 1,200 random contests of up to eight finalists, against a separate model that lists every ranking. They mixed `--prizes`, `--next` and `--top` with joined sheets, shuffled columns, quoting, CR LF, byte order marks and blank rows. Every report matched.
+- Odd names and headings (scripts, accents, kinds of space, invisible characters, flags), stray quotes, missing line breaks, wrong separators and encodings, and the lines in messages.
+- The same sheet twice, a file cut short, a link, a folder, a full disk, the report piped back in, and wrong options.
+- Size: sixteen finalists with `--next --prizes 16` take 0.7 s, and two million verdicts on two finalists take 1.6 s. A million empty rows, 16,384 columns and a 3 MB name each take about 0.2 s or less.
+
+### Bug
+**1. An invisible character inside a flag splits one project, or merges two.** It's minor, since few names have such a flag, and it takes an unusual form of one. Below, `$scot` is Scotland's flag, and `$scot2` is the same with the invisible emoji selector U+FE0F after its first character. `$eng2` is England's, with that selector too.
+
+    black=$'\U1F3F4' gb=$'\UE0067\UE0062'
+    sct=$'\UE0073\UE0063\UE0074\UE007F' eng=$'\UE0065\UE006E\UE0067\UE007F'
+    scot=$black$gb$sct scot2=$black$'\uFE0F'$gb$sct eng2=$black$'\uFE0F'$gb$eng
+    printf 'winner,loser\nTeam %s,Atlas\nAtlas,Team %s\n' "$scot2" "$scot" | tmp/main
+    printf 'winner,loser\nTeam %s,Atlas\nAtlas,Team %s\n' "$scot2" "$eng2" | tmp/main
+
+- **Right:** README.md says that names that differ only in invisible characters are one project. So the first run has two finalists, and both prizes are open. The second has three, and 1st is settled for the Scottish team, as it is without the selectors.
+- **Seen:** The first has three finalists, and settles 1st and 3rd for the two spellings of one team. The second has two finalists, with the Scottish team merged into the English one, and both prizes open. Both exit with 0.
+
+### Known gaps, for the owner to decide
+README.md or NOTES.md allows each of these, so none is counted as a bug. Each exits with 0 and gives no warning. A `/` stands for a line break.
+
+1. **A misspelled later header turns its sheet backwards.** In `winner,loser / Atlas,Beacon / looser,winner / Beacon,Atlas / Beacon,Atlas`, Atlas won all three. The report has four finalists, and 1st is open between Beacon and "looser". `Losers,Winners` does the same. `--finalists` catches it. Should a row that's nearly a header be refused?
+2. **A file that's cut short in its last name makes up a finalist.** `winner,loser / Atlas,Beacon / Beacon,Atl` settles 1st for Atlas and 3rd for "Atl", where the whole file settles nothing. So does any misspelled name, and ditto marks other than a double quote, such as `''` and `〃`, become finalists too. `--finalists` catches these. Should a run without it warn of names that are nearly the same?
+3. **Stray quotes swallow verdicts that were typed without their last cell.** `winner,loser,note / Atlas,Beacon,"wow / Beacon,Atlas / Beacon,Atlas"` counts one verdict of three, and settles 1st for Atlas, which lost two to one. Should the report say when a row had several lines?
+4. **A stray quote in the first header can swallow whole rows,** since rule 9 starts below it. With Atlas and Beacon in `--finalists`, `winner,loser,"note / Atlas,Beacon,x / Atlas,Beacon,y / Atlas",Beacon,ok` reports no verdicts. Should a first header of several lines be refused?
+5. **A win by a project called Winner over one called Loser is dropped,** even when `--finalists` lists both. `winner,loser / Winner,Loser / Winner,Loser / Loser,Atlas / Atlas,Winner` counts two verdicts of four, and settles 1st for Loser. Under other names, 1st is open between the other two. Should a field that has both names be refused?
+6. **A header with no line break after it hides a verdict that's joined on.** `winner,loser,note / Beacon,Cinder, / winner,loser,noteAtlas,Beacon,ok` counts one verdict of two. It takes a sheet with no verdicts and no last line break, and then rows with no header. Should a later header that's wider than the first be refused?
+7. **`--top N` can show far more than N,** which is the open question in NOTES.md. With sixteen finalists and one verdict, `--top 1` shows 91 comparisons. That keeps SPEC.md's rule on ties, but its ticket asked for only N.
