@@ -109,27 +109,31 @@ Judges' sheets can be joined end to end, in any order, with their headers left i
 - Lines in messages are counted from the top of the whole input.
 
 ## What's proved
-**The count.** These hold for any verdicts on up to sixteen finalists, once they've been read. src/meaning.stet defines the terms. The claims are in src/rankings.stet, src/prizes.stet, src/guarantees.stet and src/renumbering.stet.
+The proofs are about the answers that are worked out from the verdicts, once those have been read. That every verdict in the file gets that far is only tested. So are acting on the options, and printing each answer beside the right name.
+
+**The count,** for any verdicts on up to sixteen finalists. src/meaning.stet defines the terms. The claims are in src/rankings.stet, src/prizes.stet, src/guarantees.stet and src/renumbering.stet.
 - The count and the decisions always finish, with no overflow and no bad index.
 - No ranking contradicts fewer verdicts than the number found, and each ranking that contradicts just that many is counted once.
 - The counts for each place and each pair are exact, and each project's counts sum to the number of best rankings.
 - A prize is settled exactly when every best ranking gives it to the same project. Any ranking that gives it to another contradicts more verdicts.
-- The pairs that are chosen are exactly those that the best rankings divide on most evenly, each of them once. There are none just when there's only one best ranking, so an open prize always comes with a pair.
-- Entry order and names never break a tie. The count sees only a number for each project. If the projects are numbered another way and the verdicts come in another order, each project keeps its counts, its prizes and its pairs.
+- The pairs that are named are exactly those that the best rankings divide on most evenly, each of them once. Some pair is named exactly when there's more than one best ranking, so an open prize always comes with a pair.
+- Entry order and names never break a tie. The count knows each project only by a number. Numbering them another way, or reordering the verdicts, changes no project's counts, prizes or pairs.
 
 **The advice** of `--next`, for the same verdicts and any number of prizes. The claims are in src/advice_guarantees.stet, src/advice.stet, src/placings.stet and src/rankings.stet.
-- The stakes are exact. The pairs that are chosen are just those with both stakes above zero, each of them once. A pair's rank is one more than the number of pairs whose smaller stake is larger.
-- Some pair is chosen exactly when some prize is open.
-- For either winner of such a pair, the prizes that the win is found to settle are exactly those that are newly settled once that verdict is added, and for the same projects.
-- The margins and the challengers are exact, and a prize is unopposed just when there's one finalist.
+- The stakes are exact. A pair is listed, once, exactly when both of its stakes are above zero.
+- A pair's rank is one more than the number of pairs that beat it on the smaller stake. Picking the smaller of its two stakes, and putting the list in order of rank, are only tested.
+- Some pair is listed exactly when some prize is open.
+- What a win in a listed pair is said to settle, and for whom, is exactly what's newly settled once that verdict is added.
+- The margins and the challengers are exact, and a prize is unopposed exactly when there's one finalist.
 - A settled prize stays settled, for the same project, after any further verdicts on these finalists that are fewer than its margin.
-- `--top N` keeps just the pairs whose rank is N or better, with their ranks and in their order. Each pair that's left out has a worse rank, and its smaller stake is less, than every pair that's kept. So no tie is cut.
-- It keeps at least N pairs, or all of them if there are fewer, and only a tie for the last rank makes it keep more. Those that are kept and the number left out add up to the number that `--next` chooses. Printing them is only tested.
+- `--top N` keeps exactly the pairs whose rank is N or better, with the ranks and the order that `--next` gives them. Every pair that's left out ranks below every pair that's kept, so no tie is cut.
+- It keeps at least N pairs, or all of them if there are fewer. Only a tie for the last rank makes it keep more.
+- The pairs that it keeps and the number that it leaves out add up to the number that `--next` lists.
 
-**The reading,** in src/input.stet. These don't cover how a row is split into cells, which columns are used, which names match, or which rows count as headers, as empty or as joined by stray quotes.
-- A row that's accepted gives a verdict unless it's taken for a header or is empty. The winner is the project in the winner's column, and the loser is a different one, in the loser's.
-- Once the first header is found, an empty row of any width changes no finalist, and is refused only if it's taken for joined rows. Looking past empty rows for that header is only tested.
-- Later rows don't change which projects a verdict is between, and nor does sorting the finalists by name.
+**Reading one row,** once it's been split into cells and the first header has been found. The claims are in src/input.stet. Which names match, and which rows are taken for headers, for blank rows or for rows joined by stray quotes, are only tested.
+- Any row that isn't a header or blank either gives a verdict or is refused. Its winner is the project in the winner's column, and its loser is a different project, in the loser's column.
+- A blank row of any width changes no finalist, and is refused only if it's taken for joined rows.
+- Reading another row doesn't change which projects an earlier verdict is between. Nor does sorting the finalists by name.
 
 **Everywhere,** each index and each sum in the program's own code is proved to be in range.
 
@@ -137,7 +141,7 @@ Judges' sheets can be joined end to end, in any order, with their headers left i
 - **Putting the results into the report.** src/main.tests draws verdicts on up to six finalists, runs the command, and compares its whole output with a report that's written from a list of every ranking. src/report.tests compares some fields of eight to sixteen in the same way.
 - **Putting the advice into words,** and the order of the pairs and the challengers. The same test in src/main.tests runs `--next` and `--top` too. Its model finds what a win settles by adding the verdict and listing every ranking again.
 - That `--next` and `--top` answer within two seconds. test/run.sh times them on sixteen finalists when every ranking is best.
-- **The rest of the reading:** splitting the CSV, recognizing a header, an empty row or joined rows, finding the columns, collecting every row's verdict, matching names and choosing their spellings, and which rows are refused. src/sheets.tests draws sheets, and checks that joined sheets give the report of one sheet, that no header is counted, that no verdict is lost or read backwards, that a bad row is refused with its line, that ditto marks are refused, that stray quotes never join two whole rows, that curly quotes change only a name's spelling, and that a blank row changes only the line numbers.
+- **The rest of the reading:** splitting the CSV, recognizing a header, a blank row or joined rows, finding the first header and its columns, collecting every row's verdict, matching names and choosing their spellings, and which rows are refused. src/sheets.tests draws sheets, and checks that joined sheets give the report of one sheet, that no header is counted, that no verdict is lost or read backwards, that a bad row is refused with its line, that ditto marks are refused, that stray quotes never join two whole rows, that curly quotes change only a name's spelling, and that a blank row changes only the line numbers.
 - That the printed report is the same when the rows are reordered, and says the same when the projects are renamed.
 - The options, the messages and the exit codes.
 - That reading and printing finish. The libraries that they call keep their own checks at run time, and no proof covers running out of memory. test/run.sh runs the built program on 120,119 verdicts, and on the largest counts, where all 16! rankings are best.
