@@ -14,10 +14,10 @@ fn refusal(exit_code: u8, message: Str) -> CommandResult {
   CommandResult { exit_code, stderr: "prizes: {message}\n" }
 }
 
-// The model's report on three finalists, which are given in the order that it should list them.
+// The model's report on these finalists, which are given in the order that it should list them.
 fn report_on(names: [Text], verdicts: [(Int, Int)]) -> CommandResult {
   best = model.best_rankings(names.size, verdicts)
-  CommandResult { stdout: expected_report(names, names, verdicts, best, 3) }
+  CommandResult { stdout: expected_report(names, names, verdicts, best, min(3, names.size)) }
 }
 
 test "the verdicts come from a file or from standard input" with scenarios {
@@ -246,6 +246,20 @@ test "blank rows of any width are skipped" with scenarios {
   with_tool(() => {
     expect run_command("", input: ",,,\nwinner,loser\nAtlas,Beacon\n   \nBeacon,Cinder\n , ,,\n")
       == report_on(["Atlas", "Beacon", "Cinder"], [(0, 1), (1, 2)])
+  })
+}
+
+fn repeat_warning(line: Int, original: Int) -> Text {
+  "prizes: warning: standard input: line {line}: this sheet repeats the one at line {original}\n"
+}
+
+test "a second copy of a sheet still counts, but gets a warning" with scenarios {
+  ann = "judge,winner,loser\nAnn,Atlas,Beacon\n"
+  bo = "judge,winner,loser\nBo,Beacon,Atlas\n"
+  stdout = report_on(["Atlas", "Beacon"], [(0, 1), (1, 0), (0, 1)]).stdout
+  with_tool(() => {
+    expect run_command("", input: ann + bo + ann)
+      == CommandResult { stdout, stderr: repeat_warning(5, 1) }
   })
 }
 
