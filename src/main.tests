@@ -263,6 +263,91 @@ test "a second copy of a sheet still counts, but gets a warning" with scenarios 
   })
 }
 
+// The cells under judge,note,winner,loser. No two rows are the same, though most come close.
+table Row     | cells: List<Text> {
+  usual       | ["Ann", "", "Atlas", "Beacon"]
+  opposite    | ["Ann", "", "Beacon", "Atlas"]
+  other_judge | ["Bo", "", "Atlas", "Beacon"]
+  shouted     | ["Ann", "", "ATLAS", "Beacon"]
+  spaced      | ["Ann", " ", "Atlas", "Beacon"]
+  shifted     | ["An", "n", "Atlas", "Beacon"]
+  early_comma | ["Ann,", "", "Atlas", "Beacon"]
+  late_comma  | ["Ann", ",", "Atlas", "Beacon"]
+  two_lines   | ["Ann", "\n", "Atlas", "Beacon"]
+}
+
+// How a sheet was saved, which makes no difference to whether it repeats another.
+type Saving { has_other_header: Bool, has_crlf: Bool, is_quoted: Bool, has_blank_rows: Bool }
+
+fn Saving.csv(self, rows: [Row]) -> Text {
+  var lines: List<Text> = [
+    if @has_other_header { "\u{feff}Name,,WINNER,Loser" } else { "judge,note,winner,loser" },
+  ]
+
+  for row in rows {
+    cells = row.cells.map(cell => {
+      if @is_quoted or cell.has(',') or cell.has('\n') { "\"{cell}\"" } else { cell }
+    })
+
+    lines.push(cells.join(","))
+  }
+
+  ending = if @has_crlf { "\r\n" } else { "\n" }
+  gap = if @has_blank_rows { "{ending} ,{ending}" } else { "" }
+  lines.map(line => line + ending + gap).join("")
+}
+
+// Runs the command on the sheets, and then on one sheet that has all their rows.
+fn expect_repeats_named(sheets: [(List<Row>, Saving)]) {
+  var text = "", stderr = "", header_lines = List<Int>()
+  for at, (rows, saving) in sheets {
+    header_lines.push(text.count("\n") + 1)
+    text.add(saving.csv(rows))
+    if not rows.is_empty()
+        and sheets[..at].find_where(earlier => earlier.0 == rows) is some(first) {
+      stderr.add(repeat_warning(header_lines[at], header_lines[first]))
+    }
+  }
+
+  single = run_command("--next", input: plain_saving.csv(sheets.flat_map(sheet => sheet.0)))
+  expect run_command("--next", input: text)
+    == CommandResult { ..single, stderr: single.stderr + stderr }
+}
+
+const plain_saving = Saving {
+  has_other_header: false,
+  has_crlf: false,
+  is_quoted: false,
+  has_blank_rows: false,
+}
+
+type Rows = List<Row> where it.size <= 3
+type Originals = List<Rows> where 1 <= it.size <= 4
+type Copies = List<(u8, Saving)> where it.size > 0
+
+test "just the sheets that repeat an earlier one get a warning, and the report is the same" (
+  originals: Originals,
+  copies: Copies,
+) with scenarios {
+  sheets: List<(List<Row>, Saving)> =
+    copies.map(((pick, saving)) => (originals[Int(pick) % originals.size], saving))
+  with_tool(() => expect_repeats_named(sheets))
+}
+
+test "a sheet is no repeat if one cell, or the order or number of its rows, differs"
+    with scenarios {
+  var sheets = List<(List<Row>, Saving)>()
+  for first in Row.all {
+    sheets.push(([first], plain_saving))
+    for second in Row.all { sheets.push(([first, second], plain_saving)) }
+  }
+
+  with_tool(() => {
+    expect_repeats_named(sheets)
+    expect_repeats_named(sheets + sheets.reversed() + sheets)
+  })
+}
+
 // Expects `--next` to print the usual report, a blank line and then `advice`.
 fn expect_advice(options: Str, sheet: Str, advice: Str) {
   stdout = "{run_command(options, input: sheet).stdout}\n{advice}"
