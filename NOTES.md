@@ -20,6 +20,7 @@
 14. A settled prize stays settled, for the same project, after any further verdicts on these finalists that are fewer than its margin.
 15. No comparison that `--top` leaves out ranks higher than one that it shows.
 16. The comparisons that `--top` shows, and the number that it says are left out, add up to the number that `--next` lists.
+17. A warning never changes the report or the exit code, even if it can't be written. It's one line on standard error, and comes only with a report.
 
 ## Other rules
 - The most evenly divided pair is chosen from all pairs, even those with no bearing on a prize. If several tie, all of them are named.

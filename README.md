@@ -108,6 +108,18 @@ Judges' sheets can be joined end to end, in any order, with their headers left i
 - Every verdict has to have as many cells as the first header. So a later sheet of another width is refused at its first verdict.
 - Lines in messages are counted from the top of the whole input.
 
+## Warnings
+A warning is one line on standard error, after the report. It never changes the report or the exit code, and a run that fails has none.
+
+**A sheet that's joined twice** counts twice, which can settle a prize.
+
+    $ cat ann.csv bo.csv ann.csv | tmp/prizes > report.txt
+    prizes: warning: standard input: line 5: this sheet repeats the one at line 1
+
+- A sheet is a header and the rows down to the next header. It repeats an earlier sheet if it has a verdict, and both have exactly the same rows under their headers, cell for cell and in order. Blank rows, line endings and CSV's own quotes make no difference.
+- The lines are those of its header and of the earliest such sheet's.
+- **An edited copy isn't noticed,** even if only a note or the case of a letter differs. **Two honest sheets can be the same,** above all if they have no column for the judge. So the verdicts still count, and it's for you to take a copy out.
+
 ## What's proved
 The proofs are about the answers that are worked out from the verdicts, once those have been read. That every verdict in the file gets that far is only tested. So are acting on the options, and printing each answer beside the right name.
 

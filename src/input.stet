@@ -4,10 +4,12 @@ part proofs/input
 import csv
 import unicode
 import ./judging { Judging, Verdict }
+import ./repeats { Repeat, Sheet }
 import ./subsets { Project, max_finalists }
 
-// The finalists' names, by number, and the verdicts on them.
-pub data Contest { names: List<Text>, judging: Judging } where names.size == judging.size
+// The finalists' names, by number, and the verdicts on them, which include those of the repeats.
+pub data Contest { names: List<Text>, judging: Judging, repeats: List<Repeat> = [] }
+  where names.size == judging.size
 
 pub data BadLine { line: Int, problem: Problem }
 
@@ -314,16 +316,17 @@ fn without_sheet_marks(text: Str) -> Text {
 // Reads CSV that has the columns winner and loser. Any other columns are ignored. It may be several
 // sheets joined end to end, each with its own header.
 pub fn parse_contest(text: Str, take roster: Roster = Roster.open()) -> Contest {
-  verdicts = parse_verdicts(without_sheet_marks(text), edit roster) catch csv.ParseError(e) {
+  unmarked = without_sheet_marks(text)
+  (verdicts, sheets) = parse_sheets(unmarked, edit roster) catch csv.ParseError(e) {
     fail BadLine { line: e.line, problem: :bad_csv(e.kind) }
   }
 
-  roster.contest(verdicts)
+  Contest { ..roster.contest(verdicts), repeats: repeats.find(sheets) }
 }
 
-fn parse_verdicts(text: Str, edit roster: Roster) -> List<Verdict> {
+fn parse_sheets(text: Str, edit roster: Roster) -> (List<Verdict>, List<Sheet>) {
   claim if succeeds {
-    every verdict in result {
+    every verdict in result.0 {
       verdict.winner < roster.finalists.size and verdict.loser < roster.finalists.size
     }
   }
@@ -332,14 +335,20 @@ fn parse_verdicts(text: Str, edit roster: Roster) -> List<Verdict> {
 
   // A named reader would refuse a header of another width before it could be recognized. This one
   // begins at the top, and skips the first header like any other.
-  var reader = csv.reader(text, ','), verdicts = List<Verdict>()
+  var reader = csv.reader(text, ','), verdicts = List<Verdict>(), sheets = List<Sheet>()
   while reader.next() {
     parsed = roster.parse_row(reader.row, columns) catch problem {
       fail BadLine { line: reader.line, problem }
     }
 
-    if parsed is some(verdict) { verdicts.push(verdict) }
+    if parsed is some(verdict) {
+      verdicts.push(verdict)
+      edit sheet = sheets.last() else panic("the first row that isn't empty is a header")
+      sheet.add(reader.row)
+    } else if not is_empty_row(reader.row) {
+      sheets.push(Sheet { line: reader.line })
+    }
   }
 
-  verdicts
+  (verdicts, sheets)
 }

@@ -35,8 +35,12 @@ type Failure = bad_input(Text) | bad_usage(Text) | write_failed(Text)
 
 type Source { name: Text, text: Text }
 
+fn source_name(file: cli.File?) -> Text {
+  if file is some(named) { named.text() } else { "standard input" }
+}
+
 fn read_source(file: cli.File?) -> Source {
-  name: Text = if file is some(named) { named.text() } else { "standard input" }
+  name = source_name(file)
   bytes = io.reader_or_stdin(file?.path()).read_all() catch e { fail Failure.bad_usage("{e}") }
   text = bytes.into_text() else fail Failure.bad_input("{name}: the text isn't UTF-8")
   Source { name, text }
@@ -67,6 +71,10 @@ fn read_contest(options: Options) -> input.Contest {
   contest
 }
 
+fn warn(file: cli.File?, message: Str) {
+  Log.line("prizes: warning: {system.unquoted_line("{source_name(file)}: {message}")}")
+}
+
 fn run(options: Options) {
   contest = read_contest(options)
   finalists = contest.names.size
@@ -79,6 +87,8 @@ fn run(options: Options) {
   io.write_stdout(report.render(contest, prizes, with_advice, options.top)) catch e {
     fail Failure.write_failed("the report is incomplete: {e}")
   }
+
+  for repeat in contest.repeats { warn(options.verdicts, repeat.message()) }
 }
 
 fn report_error(exit_code: u8, message: Str) -> u8 {

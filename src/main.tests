@@ -263,6 +263,22 @@ test "a second copy of a sheet still counts, but gets a warning" with scenarios 
   })
 }
 
+test "a warning names its file, and comes only with a report" with scenarios {
+  with_tool(() => {
+    write_file("twice.csv", chain + chain)
+    expect run_command("twice.csv").stderr
+      == "prizes: warning: twice.csv: line 5: this sheet repeats the one at line 1\n"
+    expect run_command("twice.csv -p 5") == refusal(2, "--prizes is 5, but there are only 4 places")
+    expect run_command("", input: "{chain}{chain}{chain}D,\n")
+      == refusal(1, "standard input: line 13: a project's name is blank")
+
+    process = start_command("twice.csv")
+    process.close_output()
+    expect process.wait_for_exit(1m) == 3
+    expect not process.stderr().contains("warning")
+  })
+}
+
 // The cells under judge,note,winner,loser. No two rows are the same, though most come close.
 table Row     | cells: List<Text> {
   usual       | ["Ann", "", "Atlas", "Beacon"]

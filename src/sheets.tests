@@ -2,6 +2,7 @@
 // the draw, so these tests don't depend on how a header is recognized.
 import random
 import ./input { BadLine, Contest, parse_contest, parse_roster }
+import ./repeats { Repeat }
 import ./report
 
 // Two of the projects have the names of the headings, and two come close.
@@ -145,6 +146,11 @@ table BlankCell | text: Str {
   quoted_space  | `" "`
 }
 
+// Returns the number that a line gets when another is added under the rows `above`.
+fn after_gap(line: Int, above: [Text]) -> Int {
+  if line > above.join("").count("\n") { line + 1 } else { line }
+}
+
 // The whole input is read again for each position, so a long sheet would be slow.
 type ShortSheet = Sheet where it.draws.size <= 5
 
@@ -160,7 +166,14 @@ test "a blank row of any width changes nothing but the line numbers, wherever it
   contest = parse_contest(rows.join(""))
   for at in 0..=rows.size {
     text = rows[..at].join("") + blank_row + rows[at..].join("")
-    expect parse_contest(text) == contest
+    moved = contest.repeats.map(repeat => {
+      Repeat {
+        line: after_gap(repeat.line, rows[..at]),
+        original: after_gap(repeat.original, rows[..at]),
+      }
+    })
+
+    expect parse_contest(text) == Contest { ..contest, repeats: moved }
     expect refusal_of(text + "x\n") is some((line, _)) and line == text.count("\n") + 1
   }
 }

@@ -76,7 +76,16 @@ cmp expected next_out
 
 # The same verdicts give the same report when each is on a spreadsheet's sheet of its own.
 awk 'NR > 1 { printf "\357\273\277\"Winner\",\"Loser\"\r\n%s\r\n", $0 }' verdicts.csv > joined.csv
-"$PROGRAM" --prizes 4 joined.csv > joined_out
+"$PROGRAM" --prizes 4 joined.csv > joined_out 2> err
+cmp out joined_out
+
+# All but 240 of those sheets repeat an earlier one. If the warnings can't be written, nothing changes.
+test "$(wc -l < err)" -eq 119879
+test "$(tail -1 err)" = 'prizes: warning: joined.csv: line 240237: this sheet repeats the one at line 238237'
+"$PROGRAM" --prizes 4 joined.csv > joined_out 2>&-
+cmp out joined_out
+{ "$PROGRAM" --prizes 4 joined.csv 2>&1 > joined_out && echo 0 > code; } | true
+test "$(cat code)" = 0
 cmp out joined_out
 
 # Blank rows of other widths change nothing, above the header or under any row.
