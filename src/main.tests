@@ -242,6 +242,13 @@ test "straight and curly quotes don't split a project" with scenarios {
   })
 }
 
+test "curled quotes around a name don't split a project" with scenarios {
+  with_tool(() => {
+    expect run_command("", input: "winner,loser\n“Atlas”,Beacon\nBeacon,Atlas\nBeacon,“Cinder”\n")
+      == report_on(["Atlas", "Beacon", "“Cinder”"], [(0, 1), (1, 0), (1, 2)])
+  })
+}
+
 test "blank rows of any width are skipped" with scenarios {
   with_tool(() => {
     expect run_command("", input: ",,,\nwinner,loser\nAtlas,Beacon\n   \nBeacon,Cinder\n , ,,\n")
