@@ -1,7 +1,7 @@
 // Draws judges' sheets, writes them as CSV and joins them. What each verdict meant is known from
 // the draw, so these tests don't depend on how a header is recognized.
 import random
-import ./input { BadLine, Contest, parse_contest, parse_roster }
+import ./input { BadLine, Contest, Problem, parse_contest, parse_roster }
 import ./repeats { Repeat }
 import ./report
 
@@ -478,4 +478,66 @@ test "a name that's typed two ways can't be listed twice or beat itself" (title:
     line: 2,
     problem: :beats_itself(_),
   }
+}
+
+// A pair of double quotes around a name, and what can't be seen on either side of each.
+type Wrapping { open: Ditto, close: Ditto, outside: Padding?, inside: Padding? }
+
+fn wrapped(name: Str, wrappings: [Wrapping]) -> Text {
+  var text: Text = name
+  for Wrapping { open, close, outside, inside } in wrappings {
+    (outer, inner) = (outside?.text else "", inside?.text else "")
+    text = "{outer}{open.mark}{inner}{text}{inner}{close.mark}{outer}"
+  }
+
+  text
+}
+
+// These are different projects, in the order of their names.
+table Quotable  | text: Str {
+  opening_quote | `"Fox`
+  single_quotes | "'Fox'"
+  bare          | "Fox"
+  inner_quotes  | `Fox "and" Hound`
+  closing_quote | `Fox"`
+  two_quoted    | `"Foxes" and "Hounds"`
+  guillemets    | "«Fox»"
+  low_quote     | "„Fox“"
+}
+
+type Mention { name: Quotable, wrappings: List<Wrapping> }
+
+fn Mention.typed(self) -> Text { wrapped(@name.text, @wrappings) }
+
+test "double quotes around a name change no verdict, and no finalist's place in the order" (
+  draws: List<(Mention, Mention)>,
+  list_wrappings: List<Wrapping>?,
+) {
+  rows = draws.filter(((winner, loser)) => winner.name != loser.name)
+  lines = rows.map(((winner, loser)) => "{exported(winner.typed())},{exported(loser.typed())}\n")
+  text = "winner,loser\n{lines.join("")}"
+  (contest, finalists) = if list_wrappings is some(wrappings) {
+    list = Quotable.all.map(name => wrapped(name.text, wrappings)).reversed().join("\n")
+    (parse_contest(text, parse_roster(list)), copy Quotable.all[..])
+  } else {
+    mentioned =
+      Quotable.all.filter(name => rows.any(row => row.0.name == name or row.1.name == name))
+    (parse_contest(text), mentioned)
+  }
+
+  expect contest.names.size == finalists.size
+  expect contest.judging.verdicts.map(it => (finalists[it.winner], finalists[it.loser]))
+    == rows.map(((winner, loser)) => (winner.name, loser.name))
+}
+
+test "double quotes don't make a name of nothing, of a ditto mark or of the winner" (
+  wrappings: List<Wrapping>,
+) {
+  (name, problem) = each(
+    ("", Problem.blank_name),
+    ("”", Problem.ditto_name),
+    ("atlas", Problem.beats_itself("Atlas")),
+  )
+  expect refusal_of("winner,loser\nAtlas,{exported(wrapped(name, wrappings))}\n")
+    == (2, problem.message())
 }
