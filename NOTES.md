@@ -21,6 +21,7 @@
 15. No comparison that `--top` leaves out ranks higher than one that it shows.
 16. The comparisons that `--top` shows, and the number that it says are left out, add up to the number that `--next` lists.
 17. A warning never changes the report or the exit code, even if it can't be written. It's one line on standard error, and comes only with a report.
+18. Putting double quotes around a name, straight or curly, never changes a count or a prize. The cells of a header are headings and not names, so this doesn't cover a row that has both headings.
 
 ## Other rules
 - The most evenly divided pair is chosen from all pairs, even those with no bearing on a prize. If several tie, all of them are named.
@@ -28,14 +29,14 @@
 - Each prize is decided by itself, so 3rd can be settled while 1st is open.
 - With fewer than three finalists, each place has a prize by default. Asking for more prizes than places is an error.
 - In a name, a tab or a line break counts as a space. The report uses the spelling in the list of finalists, or else the one that sorts first, without its left-to-right and right-to-left marks.
-- Projects and pairs are listed in the order of their names, as if their quotes were straight. The order says nothing about merit.
+- Projects and pairs are listed in the order of their names, as if their quotes were straight, and without any double quotes around a whole name. The order says nothing about merit.
 - Headings may be in any case, and the first header may have them in any order. Invisible characters, and spaces around a heading, are ignored. Headings other than winner and loser may repeat.
 - A cell is blank if it has only white space, zero-width spaces or joiners, or byte order marks. So an empty sheet can be joined anywhere. A row with any other invisible character, such as a soft hyphen or a direction mark, isn't skipped as blank.
 - A later header with a heading past the first header's last column differs from the first, since it may be two headers that have run together.
-- A ditto mark is refused as a name even with spaces or invisible characters around it, and in the list of finalists too. Other marks, such as `''` and `〃`, are ordinary names.
+- A ditto mark is refused as a name even with spaces, invisible characters or pairs of double quotes around it, and in the list of finalists too. Other marks, such as `''` and `〃`, are ordinary names.
 - A line ends with LF or CR LF. A CR by itself inside quotes doesn't start another.
 - Stray quotes that don't pair up into well-formed CSV get the message for malformed CSV. It gives the line of the quote that's out of place, which may be below the one where the row begins.
 - These are errors: text that isn't UTF-8, malformed CSV, a blank name, a name with a control character (which includes one that overrides, embeds or isolates the direction of text), a project that beats itself, a seventeenth finalist, a finalist listed twice, and having no finalists at all.
 - A header with no verdicts is accepted if there's a list of finalists. Every ranking is then best.
 - With sixteen finalists, `--next` and `--top` answer within two seconds.
-- A project called Winner and one called Loser are listed as a comparison like any other pair, for the sake of rule 12. By rule 8, a verdict between them can't be added until one is renamed.
+- A project called Winner and one called Loser are listed as a comparison like any other pair, for the sake of rule 12. By rule 8, a verdict between them can't be added until one is renamed or put in curly quotes.

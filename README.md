@@ -85,6 +85,8 @@ With sixteen finalists, there can be far more comparisons than judges to make th
 ## Which names match
 Names are one project if they differ only in case, the amount or kind of space around their words, invisible characters, how an accent was typed, or whether their quotes are straight or curly. `‘` and `’` match `'`, and `“` and `”` match `"`, so `Bo’s App` is `Bo's App`.
 
+Double quotes around a whole name are ignored too, since an editor may curl the ones that CSV uses. While a name begins and ends with one, straight or curly, that pair and the space just inside it play no part in matching or ordering. So `“Atlas”` is `Atlas`, and `“”` is refused as blank. The report may still show the quotes. This isn't so for headings: `“winner”` isn't one.
+
 They match no more loosely than that. `Data Viz` and `DataViz` are two projects, and so are the Turkish `Işık` and `IŞIK`. `--finalists` refuses the spelling that isn't listed.
 
 ## Quotes and notes of several lines
@@ -102,8 +104,8 @@ Judges' sheets can be joined end to end, in any order, with their headers left i
 - A header is any row that has both headings, even if one of them is a judge's name or a note.
 - A later row that has the headings `winner` and `loser` in the same columns as the first header is skipped. Its case, its spacing, a byte order mark and its other cells make no difference, unless it repeats a heading past the first header's last column.
 - A row that has both headings in any other columns is refused, since the verdicts under it could be read backwards.
-- A row with only one of those words is a verdict, so a project may be called Winner or Loser. But **a project called Winner can't be compared with one called Loser**, because that row would be taken for a header. If Winner won, it's skipped with no warning.
-- A later header that's misspelled, such as `looser,winner`, is therefore a verdict too, and the rows under it may be read backwards. `--finalists` catches that.
+- A row with only one of those words is a verdict, so a project may be called Winner or Loser. But **a project called Winner can't be compared with one called Loser**, because that row would be taken for a header. If Winner won, it's skipped with no warning. Writing `“Winner”` makes it a verdict.
+- A later header that's misspelled, such as `looser,winner`, or has curly quotes, is therefore a verdict too, and the rows under it may be read backwards. `--finalists` catches that.
 - The first header can't have `winner` or `loser` twice. So `winner,loser,Winner` is refused as the first header, but accepted as a later one, where its first two columns are used.
 - Every verdict has to have as many cells as the first header. So a later sheet of another width is refused at its first verdict.
 - Lines in messages are counted from the top of the whole input.

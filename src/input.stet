@@ -74,10 +74,20 @@ fn without_direction_marks(text: Str) -> Text {
   text.replace("\u{200e}", "").replace("\u{200f}", "").replace("\u{61c}", "")
 }
 
+// An editor may curl CSV's own quotes, which then stay in the cell. They're straight again by now.
+fn unquoted(name: Str) -> Str {
+  var rest = name
+  while rest.strip_prefix(`"`) is some(opened) and opened.strip_suffix(`"`) is some(inside) {
+    rest = unicode.trim(inside)
+  }
+
+  rest
+}
+
 fn parse_name(typed: Str) -> Name {
   spelling = single_spaced(without_direction_marks(typed))
   if spelling.chars.any(char => char.is_unsafe_to_print()) { fail Problem.unprintable_name }
-  key = unicode.name_key(single_spaced(plain_form(spelling)))
+  key = unicode.name_key(unquoted(single_spaced(plain_form(spelling))))
   if key.is_empty() { fail Problem.blank_name }
   if key == `"` { fail Problem.ditto_name }
   Name { key, spelling }

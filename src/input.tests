@@ -43,6 +43,11 @@ test "the spelling that's shown doesn't depend on the entry order" {
   expect parse_contest(text).names == ["Atlas", "B"]
 }
 
+test "the spelling that's shown is the first in order, with any quotes that it has" {
+  expect parse_contest("winner,loser\n“Atlas”,Beacon\nAtlas,\"\"\"Beacon\"\"\"\n").names
+    == ["Atlas", `"Beacon"`]
+}
+
 test "a verdict that can't be understood is refused, with its line" {
   expect error_in(each("", "A,B\n", "winner,judge\n"))
     == "1: expected a header with the columns winner and loser"
@@ -115,6 +120,12 @@ test "a project may be called Winner or Loser" {
 test "a header is a row that has both headings" {
   expect verdicts_in("winner,loser\nWinner,Loser\nlooser,winner\nA,B\n")
     == ["looser > winner", "A > B"]
+}
+
+test "a heading in quotes of its own isn't a heading" {
+  expect error_in(each("“winner”,“loser”\nA,B\n", "\"\"\"winner\"\"\",loser\nA,B\n"))
+    == "1: expected a header with the columns winner and loser"
+  expect verdicts_in("winner,loser\n“Winner”,Loser\nA,Winner\n") == ["Winner > Loser", "A > Winner"]
 }
 
 test "a later header's other cells make no difference" {

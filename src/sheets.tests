@@ -337,7 +337,7 @@ test "a ditto mark is never a finalist, and is ignored in another column" (
 
 test "a name may have a quote along with other text" {
   mark = each(Ditto.all).mark
-  name = each("{mark}Fox", "7{mark}", "{mark}{mark}")
+  name = each("{mark}Fox", "7{mark}", "{mark}{mark}7")
   expect verdicts_in(parse_contest("winner,loser\n{exported(name)},Atlas\n")) == [(name, "Atlas")]
 }
 
@@ -430,11 +430,15 @@ table Glyph  | plain: Str | typings: List<Text> {
   guillemet  | "«"        | ["«"]
 }
 
-// Two glyphs are enough to be more than a ditto mark, and few enough for names to recur.
-type Title = List<Glyph> where 2 <= it.size <= 3
+// There are few enough glyphs for names to recur. Double quotes alone are refused as a name.
+type Title = List<Glyph> where 2 <= it.size <= 3 and it.any(glyph => glyph != :quote)
 type Titles = List<Title> where 2 <= it.size <= 6
 
-fn plainly(title: [Glyph]) -> Text { title.map(glyph => glyph.plain).join("") }
+// Returns the text that a title is ordered by.
+fn plainly(title: [Glyph]) -> Text {
+  if title is [:quote, inside, :quote] { return inside.plain }
+  title.map(glyph => glyph.plain).join("")
+}
 
 fn type_out(title: [Glyph], edit rng: random.Rng) -> Text {
   var text = ""
