@@ -89,6 +89,19 @@ test "a finalist that nobody judged keeps every prize open" with scenarios {
   })
 }
 
+test "a spreadsheet's empty rows in the list of finalists are skipped" with scenarios {
+  with_tool(() => {
+    write_file("finalists.txt", "Atlas\n,\nBeacon\n\"\"\nCinder\n")
+    expect run_command(
+      "--finalists finalists.txt",
+      input: "winner,loser\nAtlas,Beacon\nBeacon,Cinder\n",
+    ) == report_on(["Atlas", "Beacon", "Cinder"], [(0, 1), (1, 2)])
+
+    write_file("empty", ",\n\"\"\n")
+    expect run_command("chain.csv -f empty") == refusal(1, "empty: there are no finalists")
+  })
+}
+
 test "a lone finalist wins with no verdicts" with scenarios {
   with_tool(() => {
     write_file("finalists", "A\n")
