@@ -37,6 +37,7 @@
 - A line ends with LF or CR LF. A CR by itself inside quotes doesn't start another.
 - Stray quotes that don't pair up into well-formed CSV get the message for malformed CSV. It gives the line of the quote that's out of place, which may be below the one where the row begins.
 - These are errors: text that isn't UTF-8, malformed CSV, a blank name, a name with a control character (which includes one that overrides, embeds or isolates the direction of text), a project that beats itself, a seventeenth finalist, a finalist listed twice, and having no finalists at all.
+- The list of finalists isn't CSV. Each line that isn't skipped is one name, commas and all, so `Atlas,` isn't `Atlas`.
 - A header with no verdicts is accepted if there's a list of finalists. Every ranking is then best.
 - With sixteen finalists, `--next` and `--top` answer within two seconds.
 - A project called Winner and one called Loser are listed as a comparison like any other pair, for the sake of rule 12. By rule 8, a verdict between them can't be added until one is renamed or put in curly quotes.

@@ -37,7 +37,7 @@ Write every name out, since ditto marks don't repeat the row above. A name that'
 
 - With no file, it reads standard input.
 - `--prizes N` gives prizes to the top N places. The default is three.
-- `--finalists FILE` lists the finalists, one on each line. Without it, they're the projects that the verdicts name, so a project that nobody judged is left out, and a misspelled name counts as another project. With it, the first is ranked and the second is refused.
+- `--finalists FILE` lists the finalists, one on each line. Without it, they're the projects that the verdicts name, so a project that nobody judged is left out, and a misspelled name counts as another project. With it, the first is ranked and the second is refused. A line that would be a blank row among the verdicts, such as `,` or `""`, is skipped, but still counts as a line in messages.
 - `--next`, or `-n`, adds the comparisons and the margins that are explained below.
 - `--top N`, or `-t N`, does the same, but shows only the N highest-ranked comparisons, and any that tie with them. N is from 1 to 120.
 

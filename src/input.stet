@@ -101,11 +101,20 @@ pub type Roster { finalists: List<Name>, is_closed: Bool }
 // Returns a roster that takes its finalists from the verdicts.
 pub fn Roster.open() -> Roster { Roster { finalists: [], is_closed: false } }
 
+pub fn Roster.is_empty(self) -> Bool { @finalists.is_empty() }
+
+// The list isn't CSV, but a spreadsheet writes its empty rows as if it were.
+fn is_empty_line(line: Str) -> Bool {
+  if line.is_blank() { return true }
+  rows = csv.rows(without_sheet_marks(line), ',') catch _ { return false }  // It's a name.
+  rows.all(row => is_empty_row(row))
+}
+
 // Reads a list with one name on each line.
 pub fn parse_roster(text: Str) -> Roster {
   var roster = Roster { finalists: [], is_closed: true }
   for index, line in text.lines() {
-    if line.is_blank() { continue }
+    if is_empty_line(line) { continue }
     _ = roster.add(parse_name(line)) catch problem { fail BadLine { line: index + 1, problem } }
   }
 

@@ -53,11 +53,12 @@ fn Source.failure(self, bad: input.BadLine) -> Failure {
 fn read_roster(file: cli.File?) -> input.Roster {
   if file is none { return input.Roster.open() }
   source = read_source(file)
-  if source.text.is_blank() {
+  roster = input.parse_roster(source.text) catch bad { fail source.failure(bad) }
+  if roster.is_empty() {
     fail Failure.bad_input("{source.name}: there are no finalists")
   }
 
-  input.parse_roster(source.text) catch bad { fail source.failure(bad) }
+  roster
 }
 
 fn read_contest(options: Options) -> input.Contest {
