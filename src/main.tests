@@ -102,6 +102,21 @@ test "a spreadsheet's empty rows in the list of finalists are skipped" with scen
   })
 }
 
+fn unjudged_warning(name: Str) -> Text {
+  "prizes: warning: finalists.txt: no verdict names \"{name}\"\n"
+}
+
+test "a heading in the list of finalists is a finalist, and gets a warning" with scenarios {
+  stdout = report_on(["Atlas", "Beacon", "Cinder", "Project"], [(0, 1), (1, 2)]).stdout
+  with_tool(() => {
+    write_file("finalists.txt", "Project\nAtlas\nBeacon\nCinder\n")
+    expect run_command(
+      "--finalists finalists.txt",
+      input: "winner,loser\nAtlas,Beacon\nBeacon,Cinder\n",
+    ) == CommandResult { stdout, stderr: unjudged_warning("Project") }
+  })
+}
+
 test "a lone finalist wins with no verdicts" with scenarios {
   with_tool(() => {
     write_file("finalists", "A\n")
