@@ -755,6 +755,12 @@ test "the report is the one that a list of every ranking gives" (
   top = Int(top_draw) % (names.size * (names.size - 1) / 2 + 1) + 1  // up to one past the pairs
   short_advice = field.expected_advice(top)
 
+  var stderr = ""
+  for number in Entrant.all.filter_map(entrant => entrants.find(entrant)) {
+    is_judged = mentions.any(typed => typed.entrant == entrants[number])
+    if not rows.is_empty() and not is_judged { stderr.add(unjudged_warning(names[number])) }
+  }
+
   lines = rows.map(((winner, loser)) => "\"{loser.text()}\",Ann,\"{winner.text()}\"\n")
   var command = "verdicts.csv"
   if prize_draw is not none { command.add(" --prizes {prizes}") }
@@ -762,8 +768,9 @@ test "the report is the one that a list of every ranking gives" (
   with_tool(() => {
     write_file("verdicts.csv", "loser,judge,winner\n{lines.join("")}")
     write_file("finalists.txt", finalists.map(typed => typed.text()).join("\n"))
-    expect run_command(command) == CommandResult { stdout }
-    expect run_command("{command} --next") == CommandResult { stdout: stdout + advice }
-    expect run_command("{command} --top {top}") == CommandResult { stdout: stdout + short_advice }
+    expect run_command(command) == CommandResult { stdout, stderr }
+    expect run_command("{command} --next") == CommandResult { stdout: stdout + advice, stderr }
+    expect run_command("{command} --top {top}")
+      == CommandResult { stdout: stdout + short_advice, stderr }
   })
 }
