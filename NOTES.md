@@ -39,5 +39,6 @@
 - These are errors: text that isn't UTF-8, malformed CSV, a blank name, a name with a control character (which includes one that overrides, embeds or isolates the direction of text), a project that beats itself, a seventeenth finalist, a finalist listed twice, and having no finalists at all.
 - The list of finalists isn't CSV. Each line that isn't skipped is one name, commas and all, so `Atlas,` isn't `Atlas`.
 - A header with no verdicts is accepted if there's a list of finalists. Every ranking is then best.
+- The warnings of repeated sheets come first, in the order of their lines. Those of finalists that no verdict names follow, in the order of their names.
 - With sixteen finalists, `--next` and `--top` answer within two seconds.
 - A project called Winner and one called Loser are listed as a comparison like any other pair, for the sake of rule 12. By rule 8, a verdict between them can't be added until one is renamed or put in curly quotes.

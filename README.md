@@ -37,7 +37,7 @@ Write every name out, since ditto marks don't repeat the row above. A name that'
 
 - With no file, it reads standard input.
 - `--prizes N` gives prizes to the top N places. The default is three.
-- `--finalists FILE` lists the finalists, one on each line. Without it, they're the projects that the verdicts name, so a project that nobody judged is left out, and a misspelled name counts as another project. With it, the first is ranked and the second is refused. A line that would be a blank row among the verdicts, such as `,` or `""`, is skipped, but still counts as a line in messages.
+- `--finalists FILE` lists the finalists, one on each line. **Leave out any heading,** since it would be a finalist too. Without the list, they're the projects that the verdicts name, so a project that nobody judged is left out, and a misspelled name counts as another project. With it, the first is ranked and the second is refused. A line that would be a blank row among the verdicts, such as `,` or `""`, is skipped, but still counts as a line in messages.
 - `--next`, or `-n`, adds the comparisons and the margins that are explained below.
 - `--top N`, or `-t N`, does the same, but shows only the N highest-ranked comparisons, and any that tie with them. N is from 1 to 120.
 
@@ -121,6 +121,10 @@ A warning is one line on standard error, after the report. It never changes the 
 - A sheet is a header and the rows down to the next header. It repeats an earlier sheet if it has a verdict, and both have exactly the same rows under their headers, cell for cell and in order. Blank rows, line endings and CSV's own quotes make no difference.
 - The lines are those of its header and of the earliest such sheet's.
 - **An edited copy isn't noticed,** even if only a note or the case of a letter differs. **Two honest sheets can be the same,** above all if they have no column for the judge. So the verdicts still count, and it's for you to take a copy out.
+
+**A finalist that no verdict names** could hold any place, so it keeps every prize open. It may be a heading in the list of finalists, which can't be told from a name. Each such finalist gets a warning, unless there are no verdicts at all.
+
+    prizes: warning: finalists.txt: no verdict names "Project"
 
 ## What's proved
 The proofs are about the answers that are worked out from the verdicts, once those have been read. That every verdict in the file gets that far is only tested. So are acting on the options, and printing each answer beside the right name.

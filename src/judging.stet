@@ -44,6 +44,10 @@ pub fn Judging.new(size: FinalistCount, take verdicts: List<Verdict>) -> Judging
   Judging { size, verdicts, wins }
 }
 
+pub fn Judging.has_verdict_on(self, project: Int) -> Bool {
+  @verdicts.any(verdict => verdict.winner == project or verdict.loser == project)
+}
+
 // Counts the verdicts that are contradicted by ranking `project` above all of `rivals`.
 pub fn Judging.losses(self, project: Project, rivals: Subset) -> Int {
   claim result == losses_to(@verdicts, project, rivals)

@@ -76,6 +76,18 @@ fn warn(file: cli.File?, message: Str) {
   Log.line("prizes: warning: {system.unquoted_line("{source_name(file)}: {message}")}")
 }
 
+fn print_warnings(options: Options, contest: input.Contest) {
+  for repeat in contest.repeats { warn(options.verdicts, repeat.message()) }
+
+  // Before the judging has begun, there's nothing odd about a finalist that nobody judged.
+  if contest.judging.verdicts.is_empty() { return }
+  for project, name in contest.names {
+    if not contest.judging.has_verdict_on(project) {
+      warn(options.finalists, "no verdict names \"{name}\"")
+    }
+  }
+}
+
 fn run(options: Options) {
   contest = read_contest(options)
   finalists = contest.names.size
@@ -89,7 +101,7 @@ fn run(options: Options) {
     fail Failure.write_failed("the report is incomplete: {e}")
   }
 
-  for repeat in contest.repeats { warn(options.verdicts, repeat.message()) }
+  print_warnings(options, contest)
 }
 
 fn report_error(exit_code: u8, message: Str) -> u8 {

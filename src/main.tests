@@ -301,13 +301,17 @@ test "a second copy of a sheet still counts, but gets a warning" with scenarios 
 test "a warning names its file, and comes only with a report" with scenarios {
   with_tool(() => {
     write_file("twice.csv", chain + chain)
-    expect run_command("twice.csv").stderr
+    write_file("finalists.txt", "F\nA\nB\nC\nD\nE\n")
+    expect run_command("twice.csv -f finalists.txt").stderr
       == "prizes: warning: twice.csv: line 5: this sheet repeats the one at line 1\n"
-    expect run_command("twice.csv -p 5") == refusal(2, "--prizes is 5, but there are only 4 places")
-    expect run_command("", input: "{chain}{chain}{chain}D,\n")
+        + unjudged_warning("E")
+        + unjudged_warning("F")
+    expect run_command("twice.csv -f finalists.txt -p 7")
+      == refusal(2, "--prizes is 7, but there are only 6 places")
+    expect run_command("-f finalists.txt", input: "{chain}{chain}{chain}D,\n")
       == refusal(1, "standard input: line 13: a project's name is blank")
 
-    process = start_command("twice.csv")
+    process = start_command("twice.csv -f finalists.txt")
     process.close_output()
     expect process.wait_for_exit(1m) == 3
     expect not process.stderr().contains("warning")
@@ -400,10 +404,10 @@ test "a sheet is no repeat if one cell, or the order or number of its rows, diff
 }
 
 // Expects `--next` to print the usual report, a blank line and then `advice`.
-fn expect_advice(options: Str, sheet: Str, advice: Str) {
+fn expect_advice(options: Str, sheet: Str, advice: Str, stderr: Str = "") {
   stdout = "{run_command(options, input: sheet).stdout}\n{advice}"
-  expect run_command("--next {options}", input: sheet) == CommandResult { stdout }
-  expect run_command("{options} -n", input: sheet) == CommandResult { stdout }
+  expect run_command("--next {options}", input: sheet) == CommandResult { stdout, stderr }
+  expect run_command("{options} -n", input: sheet) == CommandResult { stdout, stderr }
 }
 
 test "tied pairs share a rank, and a win can settle a third project's prize" with scenarios {
@@ -504,15 +508,20 @@ test "a finalist that nobody judged is compared like any other" with scenarios {
   sheet = "winner,loser\nAtlas,Beacon\nBeacon,Cinder\n"
   with_tool(() => {
     write_file("finalists.txt", "Drift\nCinder\nBeacon\nAtlas\n")
-    expect_advice("--prizes 2 --finalists finalists.txt", sheet, """
-      Comparisons that bear on an open prize
-      1. Beacon (2) or Drift (2)
-          A win for Beacon settles 1st for Atlas, 2nd for Beacon
-      2. Atlas (3) or Drift (1)
-          A win for Atlas settles 1st for Atlas
-          A win for Drift settles 1st for Drift, 2nd for Atlas
+    expect_advice(
+      "--prizes 2 --finalists finalists.txt",
+      sheet,
+      """
+        Comparisons that bear on an open prize
+        1. Beacon (2) or Drift (2)
+            A win for Beacon settles 1st for Atlas, 2nd for Beacon
+        2. Atlas (3) or Drift (1)
+            A win for Atlas settles 1st for Atlas
+            A win for Drift settles 1st for Drift, 2nd for Atlas
 
-      """)
+        """,
+      unjudged_warning("Drift"),
+    )
   })
 }
 
@@ -565,9 +574,9 @@ fn expect_top(top: Int, options: Str, sheet: Str, advice: Str) {
   }
 }
 
-fn expect_same_as_next(top: Int, options: Str, sheet: Str) {
+fn expect_same_as_next(top: Int, options: Str, sheet: Str, stderr: Str = "") {
   expect run_command("--top {top} {options}", input: sheet)
-    == CommandResult { stdout: run_command("--next {options}", input: sheet).stdout }
+    == CommandResult { stdout: run_command("--next {options}", input: sheet).stdout, stderr }
 }
 
 // Its comparisons are ranked 1, 2, 3 and 3.
@@ -646,6 +655,7 @@ test "--top prints just what --next does when nothing is left out" with scenario
       120,
       "--prizes 2 --finalists finalists.txt",
       "winner,loser\nAtlas,Beacon\nBeacon,Cinder\n",
+      unjudged_warning("Drift"),
     )
   })
 }

@@ -31,10 +31,11 @@ cmp expected out
 # After one verdict, the 91 pairs of unjudged projects tie for the top. Then come P01's 14 pairs with
 # them, and then P02's 14.
 printf 'winner,loser\nP01,P02\n' > one.csv
-"$PROGRAM" --top 91 --finalists finalists one.csv > out
+"$PROGRAM" --top 91 --finalists finalists one.csv > out 2> err
+seq -f 'prizes: warning: finalists: no verdict names "P%02g"' 3 16 | cmp - err
 test "$(grep -cE '^[0-9]+\. ' out)" = 91
 expect_line 'Comparisons not shown: 28'
-"$PROGRAM" --top 92 --finalists finalists one.csv > out
+"$PROGRAM" --top 92 --finalists finalists one.csv > out 2> err
 test "$(grep -cE '^[0-9]+\. ' out)" = 105
 expect_line 'Comparisons not shown: 14'
 
