@@ -277,6 +277,22 @@ test "curled quotes around a name don't split a project" with scenarios {
   })
 }
 
+test "characters that can't be seen make up no project" with scenarios {
+  sheet = "winner,loser\nAtlas\u{2800},Beacon\nBeacon,Atlas\n"
+    + "Atlas\u{fffc},Data\u{2800}Viz\nBea\u{fff9}con,Data Viz\n"
+  with_tool(() => {
+    expect run_command("", input: sheet)
+      == report_on(["Atlas", "Beacon", "Data Viz"], [(0, 1), (1, 0), (0, 2), (1, 2)])
+  })
+}
+
+test "a name that looks empty is refused as blank" with scenarios {
+  with_tool(() => {
+    expect run_command("", input: "winner,loser\nAtlas,Beacon\n\u{2800},Atlas\n")
+      == refusal(1, "standard input: line 3: a project's name is blank")
+  })
+}
+
 test "blank rows of any width are skipped" with scenarios {
   with_tool(() => {
     expect run_command("", input: ",,,\nwinner,loser\nAtlas,Beacon\n   \nBeacon,Cinder\n , ,,\n")
