@@ -259,6 +259,45 @@ test "no invisible character makes a new project, and only a control is refused"
   }
 }
 
+type Role = space | invisible | refused | part_of_name
+
+// These are README.md's lists, which don't depend on what the library takes for invisible.
+fn role_of(char: Char) -> Role {
+  match Int(char) {
+    0x9..=0xd | 0x20 | 0x85 | 0xa0 | 0x1680 | 0x2000..=0x200a | 0x2028 | 0x2029 => :space
+    0x202f | 0x205f | 0x2800 | 0x3000 => :space
+    0x0..=0x1f | 0x7f..=0x9f | 0x202a..=0x202e | 0x2066..=0x2069 => :refused
+    0xad | 0x34f | 0x61c | 0x115f | 0x1160 | 0x17b4 | 0x17b5 | 0x180b..=0x180f => :invisible
+    0x200b..=0x200f | 0x2060..=0x206f | 0x3164 | 0xfe00..=0xfe0f | 0xfeff | 0xffa0 => :invisible
+    0xfff0..=0xfffc | 0x1bca0..=0x1bca3 | 0x1d173..=0x1d17a | 0xe0000..=0xe0fff => :invisible
+    else => :part_of_name
+  }
+}
+
+fn role_in_name(char: Char) -> Role {
+  name = parse_name("a{char}b") catch _ { return :refused }
+  if name.key == "a b" { :space } else if name.key == "ab" { :invisible } else { :part_of_name }
+}
+
+test "each character is a space, invisible, refused or part of the name, as README.md says" {
+  set_time_limit(120s)
+  for code in 0..0x110000 {
+    char = Char.of(u32(code)) else continue
+    role = role_of(char)
+    expect (code, role_in_name(char)) == (code, role)
+    if role is not :space | :invisible { continue }
+
+    cell = "\"{char}\""
+    expect error_in("winner,loser,judge\n{cell},A,Ann\n")
+      .starts_with("2: a project's name is blank")
+    expect parse_name("{char}“{char}a{char}”{char}").key == "a"
+    expect is_heading("{char}winner{char}", "winner")
+    expect is_heading("win{char}ner", "winner") == (role == :invisible)
+    expect parse_header(["loser{char}", "{char}winner"])
+      == Columns { winner: 1, loser: 0, count: 2 }
+  }
+}
+
 test "a spreadsheet's empty sheet can come first or later" {
   (empty, sheet) = ("\u{feff}\r\n", "\u{feff}\"winner\",\"loser\"\r\nA,B\r\n")
   expect verdicts_in(each(empty + sheet, sheet + empty, empty + empty + sheet)) == ["A > B"]
