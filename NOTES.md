@@ -28,10 +28,10 @@
 - A repeated verdict counts each time, and opposite verdicts both count, so every ranking contradicts one of them.
 - Each prize is decided by itself, so 3rd can be settled while 1st is open.
 - With fewer than three finalists, each place has a prize by default. Asking for more prizes than places is an error.
-- In a name, a tab or a line break counts as a space. The report uses the spelling in the list of finalists, or else the one that sorts first, without its left-to-right and right-to-left marks.
+- In a name, every kind of space is shown as a plain one, even the blank Braille cell. The report uses the spelling in the list of finalists, or else the one that sorts first, without its left-to-right and right-to-left marks.
 - Projects and pairs are listed in the order of their names, as if their quotes were straight, and without any double quotes around a whole name. The order says nothing about merit.
 - Headings may be in any case, and the first header may have them in any order. Invisible characters, and spaces around a heading, are ignored. Headings other than winner and loser may repeat.
-- A cell is blank if it has only white space, zero-width spaces or joiners, or byte order marks. So an empty sheet can be joined anywhere. A row with any other invisible character, such as a soft hyphen or a direction mark, isn't skipped as blank.
+- A cell is blank if it has only white space, zero-width spaces or joiners, or byte order marks. So an empty sheet can be joined anywhere. A row with the blank Braille cell or any other invisible character, such as a soft hyphen or a direction mark, isn't skipped as blank, and nor is such a line in the list of finalists.
 - A later header with a heading past the first header's last column differs from the first, since it may be two headers that have run together.
 - A ditto mark is refused as a name even with spaces, invisible characters or pairs of double quotes around it, and in the list of finalists too. Other marks, such as `''` and `〃`, are ordinary names.
 - A line ends with LF or CR LF. A CR by itself inside quotes doesn't start another.

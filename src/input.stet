@@ -48,7 +48,15 @@ pub fn Problem.message(self) -> Text {
 // Two names with the same key are the same project.
 type Name { key: Text, spelling: Text }
 
-fn single_spaced(text: Str) -> Text { unicode.words(text).join(" ") }
+// Unicode doesn't call this a space, but people paste it as one.
+const blank_braille = "\u{2800}"
+
+fn single_spaced(text: Str) -> Text { unicode.words(text.replace(blank_braille, " ")).join(" ") }
+
+// Unicode's own list leaves out the marks for an annotation, and for a picture in copied text.
+fn is_invisible(char: Char) -> Bool {
+  unicode.is_default_ignorable(char) or char is '\u{fff9}'..='\u{fffc}'
+}
 
 // A phone or a word processor curls the quotes that are typed.
 table straightened(char: Char) -> Char {
@@ -63,7 +71,7 @@ fn plain_form(text: Str) -> Text {
   var plain = "", is_in_flag = false
   for char in text.chars {
     is_in_flag = char == '🏴' or (is_in_flag and char is '\u{e0020}'..='\u{e007e}')
-    if is_in_flag or not unicode.is_default_ignorable(char) { plain.push_char(straightened(char)) }
+    if is_in_flag or not is_invisible(char) { plain.push_char(straightened(char)) }
   }
 
   plain
@@ -214,7 +222,7 @@ fn Roster.contest(self, verdicts: [Verdict]) -> Contest {
 }
 
 // A later sheet's byte order mark is one of the invisible characters that this leaves out.
-fn heading_key(cell: Str) -> Text { unicode.name_key(plain_form(cell)) }
+fn heading_key(cell: Str) -> Text { unicode.name_key(single_spaced(plain_form(cell))) }
 
 fn is_heading(cell: Str, heading: Str) -> Bool {
   // Every cell of the input comes here, so its ASCII letters rule most out before a key is made.

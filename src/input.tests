@@ -266,7 +266,7 @@ fn role_of(char: Char) -> Role {
   match Int(char) {
     0x9..=0xd | 0x20 | 0x85 | 0xa0 | 0x1680 | 0x2000..=0x200a | 0x2028 | 0x2029 => :space
     0x202f | 0x205f | 0x2800 | 0x3000 => :space
-    0x0..=0x1f | 0x7f..=0x9f | 0x202a..=0x202e | 0x2066..=0x2069 => :refused
+    0x0..=0x1f | 0x7f..=0x9f | 0x202a..=0x202e | 0x2066..=0x2069 | 0x10fe80..=0x10feff => :refused
     0xad | 0x34f | 0x61c | 0x115f | 0x1160 | 0x17b4 | 0x17b5 | 0x180b..=0x180f => :invisible
     0x200b..=0x200f | 0x2060..=0x206f | 0x3164 | 0xfe00..=0xfe0f | 0xfeff | 0xffa0 => :invisible
     0xfff0..=0xfffc | 0x1bca0..=0x1bca3 | 0x1d173..=0x1d17a | 0xe0000..=0xe0fff => :invisible
