@@ -293,6 +293,19 @@ test "a name that looks empty is refused as blank" with scenarios {
   })
 }
 
+test "an emoji selector inside a flag neither splits a team nor merges two" with scenarios {
+  sct = "\u{e0067}\u{e0062}\u{e0073}\u{e0063}\u{e0074}\u{e007f}"
+  eng = "\u{e0067}\u{e0062}\u{e0065}\u{e006e}\u{e0067}\u{e007f}"
+  (scottish, english) = ("Team 🏴\u{fe0f}{sct}", "Team 🏴\u{fe0f}{eng}")
+  (rival, expected) = each(
+    ("Team 🏴{sct}", report_on(["Atlas", scottish], [(1, 0), (0, 1)])),
+    (english, report_on(["Atlas", english, scottish], [(2, 0), (0, 1)])),
+  )
+  with_tool(() => {
+    expect run_command("", input: "winner,loser\n{scottish},Atlas\nAtlas,{rival}\n") == expected
+  })
+}
+
 test "blank rows of any width are skipped" with scenarios {
   with_tool(() => {
     expect run_command("", input: ",,,\nwinner,loser\nAtlas,Beacon\n   \nBeacon,Cinder\n , ,,\n")
