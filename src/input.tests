@@ -298,6 +298,62 @@ test "each character is a space, invisible, refused or part of the name, as READ
   }
 }
 
+fn invisible_chars() -> List<Char> {
+  var chars = List<Char>()
+  for code in 0..0xe1000 {
+    if Char.of(u32(code)) is some(char) and role_of(char) == :invisible { chars.push(char) }
+  }
+
+  chars
+}
+
+// A tag could be part of a flag, from its black flag until the tag that ends it.
+fn is_tag(char: Char) -> Bool { char is '\u{e0020}'..='\u{e007f}' }
+
+test "no invisible character changes which project a symbol is, wherever it falls" {
+  symbol = each(Symbol.all).text
+  key = parse_name(symbol).key
+  chars = symbol.char_list()
+  for invisible in invisible_chars() {
+    for at in 0..=chars.size {
+      is_open_flag =
+        at > 0 and chars[0] == '🏴' and chars[at - 1] is not '☠' | '\u{fe0f}' | '\u{e007f}'
+      if is_tag(invisible) and is_open_flag { continue }
+      typed = (chars[..at] + [invisible] + chars[at..]).map(char => "{char}").join("")
+      expect (typed, parse_name(typed).key) == (typed, key)
+    }
+  }
+}
+
+table Unseen      | text: Str {
+  selector        | "\u{fe0f}"
+  joiner          | "\u{200d}"
+  soft_hyphen     | "\u{ad}"
+  direction_mark  | "\u{200e}"
+  byte_order_mark | "\u{feff}"
+  picture         | "\u{fffc}"
+  language_tag    | "\u{e0001}"
+}
+
+fn sprinkled(name: Str, additions: [(u8, Unseen)]) -> Text {
+  var pieces = name.char_list().map(char => "{char}")
+  for (place, unseen) in additions { pieces.insert(Int(place) % (pieces.size + 1), unseen.text) }
+  pieces.join("")
+}
+
+test "any number of invisible characters never split a project or merge two" (
+  before: List<Symbol>,
+  after: List<Symbol>,
+  additions: List<(u8, Unseen)>,
+) {
+  names = Symbol.all.map(middle => (before + [middle] + after).map(symbol => symbol.text).join(""))
+  rows = names.map(name => "{sprinkled(name, additions)},Atlas\n").join("")
+  expect parse_contest("winner,loser\n{rows}").names.size == names.size + 1
+
+  listed = parse_contest("winner,loser\n{rows}", parse_roster("Atlas\n{names.join("\n")}"))
+  expect listed.judging.verdicts.map(verdict => listed.names[verdict.winner]) == names
+}
+
 test "a spreadsheet's empty sheet can come first or later" {
   (empty, sheet) = ("\u{feff}\r\n", "\u{feff}\"winner\",\"loser\"\r\nA,B\r\n")
   expect verdicts_in(each(empty + sheet, sheet + empty, empty + empty + sheet)) == ["A > B"]
