@@ -22,6 +22,7 @@
 16. The comparisons that `--top` shows, and the number that it says are left out, add up to the number that `--next` lists.
 17. A warning never changes the report or the exit code, even if it can't be written. It's one line on standard error, and comes only with a report.
 18. Putting double quotes around a name, straight or curly, never changes a count or a prize. The cells of a header are headings and not names, so this doesn't cover a row that has both headings.
+19. An invisible character, other than the tags that spell a flag, never splits one project or merges two.
 
 ## Other rules
 - The most evenly divided pair is chosen from all pairs, even those with no bearing on a prize. If several tie, all of them are named.

@@ -92,6 +92,7 @@ They match no more loosely than that. `Data Viz` and `DataViz` are two projects,
 Fonts differ on what shows, so names and headings go by these lists.
 - **Spaces** are Unicode's white space, which includes tabs and line breaks, and the blank Braille cell U+2800.
 - **Invisible characters** are Unicode's default ignorable ones, and U+FFF9 to U+FFFC. In full, they're U+00AD, U+034F, U+061C, U+115F, U+1160, U+17B4, U+17B5, U+180B to U+180F, U+200B to U+200F, U+202A to U+202E, U+2060 to U+206F, U+3164, U+FE00 to U+FE0F, U+FEFF, U+FFA0, U+FFF0 to U+FFFC, U+1BCA0 to U+1BCA3, U+1D173 to U+1D17A and U+E0000 to U+E0FFF.
+- **The tags that spell a flag,** such as Scotland's, are part of the name. They're the characters U+E0020 to U+E007E after a black flag, up to U+E007F or the next character that isn't invisible. Other invisible characters among them make no difference.
 - A name is refused if it has a control character that isn't a space, or one that changes the direction of text: U+202A to U+202E, or U+2066 to U+2069. So is one with the private characters U+10FE80 to U+10FEFF, which aren't safe to print.
 - **Any other character is part of the name,** even if your font shows nothing for it.
 

@@ -65,13 +65,21 @@ table straightened(char: Char) -> Char {
   else       => char
 }
 
+// This is the only invisible character that ends a flag.
+const cancel_tag = '\u{e007f}'
+
 // Straightens the quotes, and leaves out the invisible characters. Tags are among them, except
 // after a black flag, where they say which flag to show, such as Scotland's.
 fn plain_form(text: Str) -> Text {
   var plain = "", is_in_flag = false
   for char in text.chars {
-    is_in_flag = char == '🏴' or (is_in_flag and char is '\u{e0020}'..='\u{e007e}')
-    if is_in_flag or not is_invisible(char) { plain.push_char(straightened(char)) }
+    spells_flag = is_in_flag and char is '\u{e0020}'..='\u{e007e}'
+    if spells_flag or not is_invisible(char) {
+      plain.push_char(straightened(char))
+      is_in_flag = spells_flag or char == '🏴'
+    } else if char == cancel_tag {
+      is_in_flag = false
+    }
   }
 
   plain

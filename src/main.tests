@@ -297,12 +297,49 @@ test "an emoji selector inside a flag neither splits a team nor merges two" with
   sct = "\u{e0067}\u{e0062}\u{e0073}\u{e0063}\u{e0074}\u{e007f}"
   eng = "\u{e0067}\u{e0062}\u{e0065}\u{e006e}\u{e0067}\u{e007f}"
   (scottish, english) = ("Team 🏴\u{fe0f}{sct}", "Team 🏴\u{fe0f}{eng}")
-  (rival, expected) = each(
-    ("Team 🏴{sct}", report_on(["Atlas", scottish], [(1, 0), (0, 1)])),
-    (english, report_on(["Atlas", english, scottish], [(2, 0), (0, 1)])),
-  )
+  one_team = """
+    Finalists: 2
+    Verdicts: 2
+    Fewest verdicts that a ranking must contradict: 1
+    Best rankings, which contradict only that many: 2
+
+    Best rankings that put each project in each place
+    Project  1st  2nd
+    Atlas      1    1
+    {scottish}    1    1
+
+    Prizes
+    1st  open  Atlas (1) or {scottish} (1)
+    2nd  open  Atlas (1) or {scottish} (1)
+
+    Most evenly divided pair
+    Atlas is above {scottish} in 1 and below in 1
+
+    """
+  two_teams = """
+    Finalists: 3
+    Verdicts: 2
+    Fewest verdicts that a ranking must contradict: 0
+    Best rankings, which contradict only that many: 1
+
+    Best rankings that put each project in each place
+    Project  1st  2nd  3rd
+    Atlas      0    1    0
+    {english}    0    0    1
+    {scottish}    1    0    0
+
+    Prizes
+    1st  settled  {scottish}
+    2nd  settled  Atlas
+    3rd  settled  {english}
+
+    No pair is divided, since there's only one best ranking.
+
+    """
+  (rival, stdout) = each(("Team 🏴{sct}", one_team), (english, two_teams))
   with_tool(() => {
-    expect run_command("", input: "winner,loser\n{scottish},Atlas\nAtlas,{rival}\n") == expected
+    expect run_command("", input: "winner,loser\n{scottish},Atlas\nAtlas,{rival}\n")
+      == CommandResult { stdout }
   })
 }
 
