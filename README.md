@@ -160,6 +160,10 @@ The proofs are about the answers that are worked out from the verdicts, once tho
 - A blank row of any width changes no finalist, and is refused only if it's taken for joined rows.
 - Reading another row doesn't change which projects an earlier verdict is between. Nor does sorting the finalists by name.
 
+**The warnings.** The claims are in src/repeats.stet and src/main.stet.
+- Once the input has been split into sheets, and each one's rows have been written out as text, the repeats are exactly the sheets that have a verdict and the same text as an earlier one. Each is given with the earliest such sheet's line. Splitting the input and writing out the rows are only tested.
+- No warning is printed until the whole report has been written, and a run that prints one doesn't go on to fail.
+
 **Everywhere,** each index and each sum in the program's own code is proved to be in range.
 
 ## What's only tested

@@ -89,6 +89,12 @@ fn print_warnings(options: Options, contest: input.Contest) {
 }
 
 fn run(options: Options) {
+  // A warning comes only with a report, and too late to change it or to fail the run.
+  claim before warn(_, _) { io.write_stdout returned _ }
+  claim before io.write_stdout(_) { warn never called }
+  claim if fails { warn never called }
+  claim never uses Log except [warn]
+
   contest = read_contest(options)
   finalists = contest.names.size
   prizes = options.prizes else min(default_prizes, finalists)

@@ -16,9 +16,28 @@ pub fn Repeat.message(self) -> Text {
   "line {@line}: this sheet repeats the one at line {@original}"
 }
 
+// The sheet at `at` repeats the earliest one above it that has the same verdicts, if it has any.
+spec fn repeat_at(sheets: [Sheet], at: Int) -> Repeat? {
+  sheet = try sheets.get(at)
+  if sheet.verdicts.is_empty() { return none }
+  original = try sheets[..at].first_where(earlier => earlier.verdicts == sheet.verdicts)
+  Repeat { line: sheet.line, original: original.line }
+}
+
 pub fn find(sheets: [Sheet]) -> List<Repeat> {
+  claim never panics
+  claim terminates
+  claim result == range_list(0, sheets.size).filter_map(at => repeat_at(sheets, at))
+
   var first_lines = Map<Str, Int>(), repeats = List<Repeat>()
-  for sheet in sheets {
+  for at, sheet in sheets {
+    invariant repeats == range_list(0, at).filter_map(done => repeat_at(sheets, done))
+    invariant every verdicts: Str {
+      verdicts.is_empty()
+        or first_lines.get(verdicts)
+          == sheets[..at].first_where(done => done.verdicts == verdicts)?.line
+    }
+
     if sheet.verdicts.is_empty() { continue }
     match first_lines.get(sheet.verdicts) {
       some(original) => repeats.push(Repeat { line: sheet.line, original })
