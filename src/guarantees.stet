@@ -35,6 +35,7 @@ pub proof fn settled_means_all_counted(judging: Judging, place: Int, project: Pr
   claim (decide(summary, place) == :settled(project))
     == (summary.places[project][place] == summary.rankings)
 
+  // Both sides say that every best ranking puts the project in that place.
   settled_means_unanimous(judging, place, project)
   meaning.best_have_fewest(judging.verdicts, judging.size, summary.contradicted)
 }

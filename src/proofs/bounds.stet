@@ -50,7 +50,6 @@ proof fn rankings_fit(subset: Subset, limit: Int) {
     rankings_fit(subset, limit + 1)
   } else {
     rankings_by_leader(subset, limit)
-    size_counts_members(subset)
     factorial_fits(size_of(subset))
   }
 }
