@@ -87,6 +87,7 @@ fn plain_form(text: Str) -> Text {
 
 // These invisible marks are common in Hebrew and Arabic text, but aren't safe to print.
 fn without_direction_marks(text: Str) -> Text {
+  if text.is_ascii() { return text }  // This saves most names three copies.
   text.replace("\u{200e}", "").replace("\u{200f}", "").replace("\u{61c}", "")
 }
 
