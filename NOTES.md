@@ -1,14 +1,16 @@
 # Notes
 
 ## Open questions about the spec
-**Should `--top N` ever cut through a tie?** Its ticket asks for only N comparisons. But where the Nth shares its rank with the next, only their names could choose which to show, and rule 5 forbids that. So all that tie with the Nth are shown, and the list can be longer than N. Early in the judging it can be much longer: with sixteen finalists and no verdicts, `--top 1` shows all 120 pairs. A list that's never longer than N would need an exception to rule 5, or would have to drop the whole tie, which can leave nothing to show while a prize is open.
+**Should a row such as `“Winner”,Loser` be a verdict?** Quotes around a name must never change a count, but they aren't ignored in a heading. So `Winner,Loser` is a header and is skipped, while `“Winner”,Loser` is a verdict and is counted. So is a later header that an editor has curled, `“winner”,“loser”`, unless `--finalists` catches it. Refusing such rows would leave no way to compare those two projects.
+
+**Do tags spell a flag if no such flag exists?** Any tags after a black flag are taken to spell one, even if they name no region or lack the tag that ends them. So one stray tag just there makes another project. Telling them apart would take a list of the world's flags.
 
 ## Rules that must always hold
 1. The best rankings contradict as few verdicts as any ranking can, and each of them is counted once.
 2. The count for a project and a place is the number of best rankings that put it there. So each project's counts sum to the number of best rankings.
 3. A prize is declared settled when every best ranking gives it to the same project, and never otherwise.
 4. No pair divides the best rankings more evenly than the one that's named.
-5. Entry order and project names never break a tie. That includes a tie for the last of the comparisons that `--top` shows.
+5. Entry order and project names never break a tie. That includes a tie for the last of the comparisons that `--top N` shows, which is shown whole, even past N.
 6. Every verdict counts once. If one can't be understood, there's an error and no result.
 7. Sheets with the same columns, joined in any order, give the same report as one sheet that has all their verdicts.
 8. A header, which is a row that has both headings, is never counted as a verdict. No verdict is ever read backwards from the header above it.

@@ -125,13 +125,22 @@ A warning is one line on standard error, after the report. It never changes the 
     $ cat ann.csv bo.csv ann.csv | tmp/prizes > report.txt
     prizes: warning: standard input: line 5: this sheet repeats the one at line 1
 
-- A sheet is a header and the rows down to the next header. It repeats an earlier sheet if it has a verdict, and both have exactly the same rows under their headers, cell for cell and in order. Blank rows, line endings and CSV's own quotes make no difference.
+- A sheet is a header and the rows down to the next header. It repeats an earlier sheet if it has a verdict, and both have exactly the same rows under their headers, cell for cell and in order. Blank rows, CSV's own quotes and whether a row ends with LF or CR LF make no difference.
 - The lines are those of its header and of the earliest such sheet's.
 - **An edited copy isn't noticed,** even if only a note or the case of a letter differs. **Two honest sheets can be the same,** above all if they have no column for the judge. So the verdicts still count, and it's for you to take a copy out.
 
 **A finalist that no verdict names** could hold any place, so it keeps every prize open. It may be a heading in the list of finalists, which can't be told from a name. Each such finalist gets a warning, unless there are no verdicts at all.
 
     prizes: warning: finalists.txt: no verdict names "Project"
+
+## Slips that get no warning
+The sections above give some: a misspelled later header, stray quotes around short rows, a win by Winner over Loser, and an edited copy of a sheet. These are the others that are known.
+- **Any name that isn't an earlier one is a new project.** That includes a misspelling, the last name of a file that was cut short, and ditto marks other than a double quote, such as `''` and `〃`. `--finalists` catches these.
+- **A title above a later sheet's header is a verdict,** if it has the cells of one, as `Judge:,Bo` has under `winner,loser`. `--finalists` catches that too.
+- **A stray quote in the first header can swallow whole rows,** down to the next stray quote, since they become part of the header.
+- **Stray quotes can swallow whole rows that end with a CR alone,** since only LF or CR LF ends a line.
+- **A header with no line break after it hides a verdict that's joined on,** as in `winner,loser,noteAtlas,Beacon,ok`.
+- **A terminal may show a Hebrew or Arabic name's row of counts backwards.** The list of prizes still reads correctly.
 
 ## What's proved
 The proofs are about the answers that are worked out from the verdicts, once those have been read. That every verdict in the file gets that far is only tested. So are acting on the options, and printing each answer beside the right name.
@@ -171,6 +180,8 @@ The proofs are about the answers that are worked out from the verdicts, once tho
 - **Putting the advice into words,** and the order of the pairs and the challengers. The same test in src/main.tests runs `--next` and `--top` too. Its model finds what a win settles by adding the verdict and listing every ranking again.
 - That `--next` and `--top` answer within two seconds. test/run.sh times them on sixteen finalists when every ranking is best.
 - **The rest of the reading:** splitting the CSV, recognizing a header, a blank row or joined rows, finding the first header and its columns, collecting every row's verdict, matching names and choosing their spellings, and which rows are refused. src/sheets.tests draws sheets, and checks that joined sheets give the report of one sheet, that no header is counted, that no verdict is lost or read backwards, that a bad row is refused with its line, that ditto marks are refused, that stray quotes never join two whole rows, that curly quotes change only a name's spelling, and that a blank row changes only the line numbers.
+- **Which names match.** src/input.tests tries every character against the lists above, and puts invisible ones at every place in names that have flags and other symbols. src/sheets.tests draws double quotes around names, and checks that the list of finalists skips just the lines that are blank rows among the verdicts.
+- **The rest of the warnings.** src/main.tests draws joined sheets and lists of finalists, and checks that just the repeats and the finalists that no verdict names get one, and that the report and the exit code don't change. test/run.sh checks that too when standard error is closed.
 - That the printed report is the same when the rows are reordered, and says the same when the projects are renamed.
 - The options, the messages and the exit codes.
 - That reading and printing finish. The libraries that they call keep their own checks at run time, and no proof covers running out of memory. test/run.sh runs the built program on 120,119 verdicts, and on the largest counts, where all 16! rankings are best.
