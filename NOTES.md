@@ -1,47 +1,36 @@
 # Notes
 
-## Open questions about the spec
-**Should a row such as `“Winner”,Loser` be a verdict?** Quotes around a name must never change a count, but they aren't ignored in a heading. So `Winner,Loser` is a header and is skipped, while `“Winner”,Loser` is a verdict and is counted. So is a later header that an editor has curled, `“winner”,“loser”`, unless `--finalists` catches it. Refusing such rows would leave no way to compare those two projects.
-
-**Do tags spell a flag if no such flag exists?** Any tags after a black flag are taken to spell one, even if they name no region or lack the tag that ends them. So one stray tag just there makes another project. Telling them apart would take a list of the world's flags.
-
 ## Rules that must always hold
 1. The best rankings contradict as few verdicts as any ranking can, and each of them is counted once.
 2. The count for a project and a place is the number of best rankings that put it there. So each project's counts sum to the number of best rankings.
 3. A prize is declared settled when every best ranking gives it to the same project, and never otherwise.
 4. No pair divides the best rankings more evenly than the one that's named.
-5. Entry order and project names never break a tie. That includes a tie for the last of the comparisons that `--top N` shows, which is shown whole, even past N.
+5. Entry order and project names never break a tie.
 6. Every verdict counts once. If one can't be understood, there's an error and no result.
 7. Sheets with the same columns, joined in any order, give the same report as one sheet that has all their verdicts.
 8. A header, which is a row that has both headings, is never counted as a verdict. No verdict is ever read backwards from the header above it.
 9. Below the first header, two lines that were each typed as a whole row are never read as one, wherever quotes fall in them. A line with too few commas to be a row is part of the note.
-10. In well-formed CSV, typing a name's quotes straight or curly never changes a count or a prize.
-11. Adding a blank row between any two rows never changes the report. The one exception is a row of several lines that's refused for the sake of rule 9.
-12. With `--next` or `--top`, some comparison is listed exactly when some prize is open.
-13. What a win is said to settle is exactly what the report newly settles once that verdict is added.
-14. A settled prize stays settled, for the same project, after any further verdicts on these finalists that are fewer than its margin.
-15. No comparison that `--top` leaves out ranks higher than one that it shows.
-16. The comparisons that `--top` shows, and the number that it says are left out, add up to the number that `--next` lists.
+10. Adding a blank row between any two rows never changes the report. The one exception is a row of several lines that's refused for the sake of rule 9.
+11. In well-formed CSV, neither typing a name's quotes straight or curly, nor putting double quotes around it, ever changes a count or a prize. The cells of a header are headings and not names, so `Winner,Loser` is a header and `“Winner”,Loser` is a verdict.
+12. An invisible character never splits one project or merges two, unless it's a tag that spells a flag, as any tags after a black flag do.
+13. With `--next` or `--top`, some comparison is listed exactly when some prize is open.
+14. What a win is said to settle is exactly what the report newly settles once that verdict is added.
+15. A settled prize stays settled, for the same project, after any further verdicts on these finalists that are fewer than its margin.
+16. Every comparison that `--top N` leaves out ranks below every one that it shows, so a tie is shown whole, even past N. Those that it shows, and the number that it says are left out, add up to the number that `--next` lists.
 17. A warning never changes the report or the exit code, even if it can't be written. It's one line on standard error, and comes only with a report.
-18. Putting double quotes around a name, straight or curly, never changes a count or a prize. The cells of a header are headings and not names, so this doesn't cover a row that has both headings.
-19. An invisible character, other than the tags that spell a flag, never splits one project or merges two.
 
 ## Other rules
-- The most evenly divided pair is chosen from all pairs, even those with no bearing on a prize. If several tie, all of them are named.
+- If several pairs tie as the most evenly divided, all of them are named.
 - A repeated verdict counts each time, and opposite verdicts both count, so every ranking contradicts one of them.
 - Each prize is decided by itself, so 3rd can be settled while 1st is open.
 - With fewer than three finalists, each place has a prize by default. Asking for more prizes than places is an error.
-- In a name, every kind of space is shown as a plain one, even the blank Braille cell. The report uses the spelling in the list of finalists, or else the one that sorts first, without its left-to-right and right-to-left marks.
-- Projects and pairs are listed in the order of their names, as if their quotes were straight, and without any double quotes around a whole name. The order says nothing about merit.
+- In a name, every kind of space is shown as a plain one. The report uses the spelling in the list of finalists, or else the one that sorts first, without its left-to-right and right-to-left marks.
+- Projects and pairs are listed in the order of their names, as if their quotes were straight. The order says nothing about merit.
 - Headings may be in any case, and the first header may have them in any order. Invisible characters, and spaces around a heading, are ignored. Headings other than winner and loser may repeat.
 - A cell is blank if it has only white space, zero-width spaces or joiners, or byte order marks. So an empty sheet can be joined anywhere. A row with the blank Braille cell or any other invisible character, such as a soft hyphen or a direction mark, isn't skipped as blank, and nor is such a line in the list of finalists.
-- A later header with a heading past the first header's last column differs from the first, since it may be two headers that have run together.
-- A ditto mark is refused as a name even with spaces, invisible characters or pairs of double quotes around it, and in the list of finalists too. Other marks, such as `''` and `〃`, are ordinary names.
-- A line ends with LF or CR LF. A CR by itself inside quotes doesn't start another.
+- A ditto mark is refused as a name even with spaces, invisible characters or pairs of double quotes around it, and in the list of finalists too.
 - Stray quotes that don't pair up into well-formed CSV get the message for malformed CSV. It gives the line of the quote that's out of place, which may be below the one where the row begins.
-- These are errors: text that isn't UTF-8, malformed CSV, a blank name, a name with a control character (which includes one that overrides, embeds or isolates the direction of text), a project that beats itself, a seventeenth finalist, a finalist listed twice, and having no finalists at all.
+- These are errors too: text that isn't UTF-8, a blank name, a project that beats itself, a finalist listed twice, and having no finalists at all.
 - The list of finalists isn't CSV. Each line that isn't skipped is one name, commas and all, so `Atlas,` isn't `Atlas`.
 - A header with no verdicts is accepted if there's a list of finalists. Every ranking is then best.
 - The warnings of repeated sheets come first, in the order of their lines. Those of finalists that no verdict names follow, in the order of their names.
-- With sixteen finalists, `--next` and `--top` answer within two seconds.
-- A project called Winner and one called Loser are listed as a comparison like any other pair, for the sake of rule 12. By rule 8, a verdict between them can't be added until one is renamed or put in curly quotes.
