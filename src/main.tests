@@ -102,6 +102,31 @@ test "a spreadsheet's empty rows in the list of finalists are skipped" with scen
   })
 }
 
+test "the blank lines of a list of finalists still count as lines" with scenarios {
+  with_tool(() => {
+    write_file("finalists.txt", "Atlas\n,\nBeacon\n\"\"\n“ATLAS”\n")
+    expect run_command("-f finalists.txt", input: "winner,loser\nAtlas,Beacon\n")
+      == refusal(1, "finalists.txt: line 5: \"“ATLAS”\" is listed twice")
+  })
+}
+
+test "a name that isn't listed is refused in a later sheet too" with scenarios {
+  sheets = "winner,loser\nAtlas,Beacon\n\nwinner,loser\nBecon,Atlas\n"
+  with_tool(() => {
+    write_file("finalists.txt", "Atlas\nBeacon\n")
+    expect run_command("-f finalists.txt", input: sheets)
+      == refusal(1, "standard input: line 5: \"Becon\" isn't in the list of finalists")
+  })
+}
+
+test "a seventeenth finalist gets a message and no report" with scenarios {
+  rows = List.filled_by(16, at => "P01,P{(at + 2).zero_pad(2)}\n").join("")
+  with_tool(() => {
+    expect run_command("", input: "winner,loser\n{rows}")
+      == refusal(1, "standard input: line 17: \"P17\" is one more than the limit of 16 finalists")
+  })
+}
+
 fn unjudged_warning(name: Str) -> Text {
   "prizes: warning: finalists.txt: no verdict names \"{name}\"\n"
 }
@@ -189,6 +214,13 @@ test "headers alone are no verdicts" with scenarios {
   with_tool(() => {
     expect run_command("", input: "winner,loser\nwinner,loser\n")
       == refusal(1, "standard input: there are no verdicts")
+  })
+}
+
+test "Winner against Loser is a header, unless a name is in curly quotes" with scenarios {
+  with_tool(() => {
+    expect run_command("", input: "winner,loser\nWinner,Loser\n“Winner”,Loser\nAtlas,Winner\n")
+      == report_on(["Atlas", "Loser", "Winner"], [(2, 1), (0, 2)])
   })
 }
 
@@ -350,6 +382,13 @@ test "blank rows of any width are skipped" with scenarios {
   })
 }
 
+test "a row that has only a soft hyphen isn't blank" with scenarios {
+  with_tool(() => {
+    expect run_command("", input: "winner,loser\nAtlas,Beacon\n,\n\u{ad},\n")
+      == refusal(1, "standard input: line 4: a project's name is blank")
+  })
+}
+
 fn repeat_warning(line: Int, original: Int) -> Text {
   "prizes: warning: standard input: line {line}: this sheet repeats the one at line {original}\n"
 }
@@ -361,6 +400,35 @@ test "a second copy of a sheet still counts, but gets a warning" with scenarios 
   with_tool(() => {
     expect run_command("", input: ann + bo + ann)
       == CommandResult { stdout, stderr: repeat_warning(5, 1) }
+  })
+}
+
+test "a copy that was saved another way gets a warning too, and widens the margins" with scenarios {
+  sheets: List<Text> = [
+    "judge,winner,loser\nAnn,Atlas,Beacon\n",
+    "judge,winner,loser\nBo,Beacon,Atlas\n",
+    "judge,winner,loser\nAnn,Atlas,Beacon\n",
+    "\u{feff},,\r\nName,Winner,Loser\r\n\r\n\"Ann\",\"Atlas\",\"Beacon\"\r\n",
+  ]
+
+  report = report_on(["Atlas", "Beacon"], [(0, 1), (1, 0), (0, 1), (0, 1)]).stdout
+  stdout = """
+    {report}
+    No comparison is needed, since every prize is settled.
+
+    Margins of the settled prizes
+    1st: Atlas, margin 2, challenged by Beacon
+    2nd: Beacon, margin 2, challenged by Atlas
+
+    """
+  stderr = """
+    prizes: warning: all.csv: line 5: this sheet repeats the one at line 1
+    prizes: warning: all.csv: line 8: this sheet repeats the one at line 1
+
+    """
+  with_tool(() => {
+    write_file("all.csv", sheets.join(""))
+    expect run_command("all.csv --next") == CommandResult { stdout, stderr }
   })
 }
 
@@ -710,6 +778,58 @@ test "--top shows a tie whole, even if that makes more than were asked for" with
   })
 }
 
+test "--top 1 shows all three pairs of a cycle, under the report's spellings" with scenarios {
+  sheet = """
+    Loser,judge,WINNER
+    beacon,Ann,Data  Viz
+    Cinder,Bo, Beacon\u{20}
+    data viz,Cy,CINDER
+    Atlas,Ann,Cinder
+    Atlas,Bo,Beacon
+    Atlas,Cy,Data Viz
+
+    """
+  stdout = """
+    Finalists: 4
+    Verdicts: 6
+    Fewest verdicts that a ranking must contradict: 1
+    Best rankings, which contradict only that many: 3
+
+    Best rankings that put each project in each place
+    Project   1st  2nd  3rd  4th
+    Atlas       0    0    0    3
+    Beacon      1    1    1    0
+    CINDER      1    1    1    0
+    Data Viz    1    1    1    0
+
+    Prizes
+    1st  open     Beacon (1) or CINDER (1) or Data Viz (1)
+    2nd  open     Beacon (1) or CINDER (1) or Data Viz (1)
+    3rd  open     Beacon (1) or CINDER (1) or Data Viz (1)
+    4th  settled  Atlas
+
+    Most evenly divided pairs (3 are tied)
+    Beacon is above CINDER in 2 and below in 1
+    Beacon is above Data Viz in 1 and below in 2
+    CINDER is above Data Viz in 2 and below in 1
+
+    Comparisons that bear on an open prize
+    1. Beacon (2) or CINDER (1)
+        A win for CINDER settles 1st for CINDER, 2nd for Data Viz, 3rd for Beacon
+    1. Beacon (1) or Data Viz (2)
+        A win for Beacon settles 1st for Beacon, 2nd for CINDER, 3rd for Data Viz
+    1. CINDER (2) or Data Viz (1)
+        A win for Data Viz settles 1st for Data Viz, 2nd for Beacon, 3rd for CINDER
+
+    Margins of the settled prizes
+    4th: Atlas, margin 1, challenged by Beacon or CINDER or Data Viz
+
+    """
+  with_tool(() => {
+    expect run_command("-p 4 -t 1", input: sheet) == CommandResult { stdout }
+  })
+}
+
 test "--top prints just what --next does when nothing is left out" with scenarios {
   settled = "winner,loser\nAtlas,Beacon\nAtlas,Beacon\nBeacon,Cinder\nCinder,Drift\nCinder,Echo\n"
   with_tool(() => {
@@ -755,6 +875,13 @@ test "--top takes only a whole number from 1 to 120" with scenarios {
   with_tool(() => {
     result = run_command("--top {wrong}", input: "winner,loser\nAtlas,Beacon\n")
     expect result.exit_code == 2 and result.stdout == "" and result.stderr.contains("--top")
+  })
+}
+
+test "--top doesn't allow more prizes than places" with scenarios {
+  with_tool(() => {
+    expect run_command("--prizes 4 --top 1", input: "winner,loser\nAtlas,Beacon\nBeacon,Cinder\n")
+      == refusal(2, "--prizes is 4, but there are only 3 places")
   })
 }
 
