@@ -1,14 +1,11 @@
 // These tests add verdicts and count again, to see that the advice comes true.
-import ./judging { Judging, Verdict }
-import ./model
 import ./prizes { decide }
 import ./rankings
+import ./testing/counting { judging_of, summary_of }
+import ./testing/model
 
-type Field = Int where 2 <= it <= 8
-
-fn judging_of(size: Int, verdicts: model.Verdicts) -> Judging {
-  Judging(size, verdicts.map(((winner, loser)) => Verdict { winner, loser }))
-}
+// Every project has a rival. These tests list no rankings, so they can go past a SmallSize.
+type OpposedSize = Int where 2 <= it <= 8
 
 // Checks the comparisons and both of their results, with a prize for each of the top places.
 fn expect_advice_comes_true(size: Int, verdicts: model.Verdicts, prize_count: Int) {
@@ -21,7 +18,7 @@ fn expect_advice_comes_true(size: Int, verdicts: model.Verdicts, prize_count: In
   for comparison in listed {
     Pair { first, second } = comparison.pair
     for (winner, loser) in [(first, second), (second, first)] {
-      later = rankings.summarize(judging_of(size, verdicts + [(Int(winner), Int(loser))]))
+      later = summary_of(size, verdicts + [(Int(winner), Int(loser))])
       for place, row in placings {
         expect settled_by(summary, row, place, Verdict { winner, loser })
           == if is_open[place] and decide(later, place) is :settled(holder) { holder } else { none }
@@ -30,7 +27,7 @@ fn expect_advice_comes_true(size: Int, verdicts: model.Verdicts, prize_count: In
   }
 }
 
-test "a win settles what it's said to" (size: Field, draws: List<(u8, u8)>, prize_draw: u8) {
+test "a win settles what it's said to" (size: OpposedSize, draws: List<(u8, u8)>, prize_draw: u8) {
   expect_advice_comes_true(size, model.verdicts_among(size, draws), Int(prize_draw) % size + 1)
 }
 
@@ -39,7 +36,7 @@ test "a win anywhere in a cycle of twelve settles what it's said to" {
 }
 
 test "a settled prize outlasts fewer verdicts than its margin" (
-  size: Field,
+  size: OpposedSize,
   draws: List<(u8, u8)>,
   further_draws: List<(u8, u8)>,
 ) {
@@ -47,7 +44,7 @@ test "a settled prize outlasts fewer verdicts than its margin" (
   once = model.verdicts_among(size, draws)
   verdicts = once + once + once
   further = model.verdicts_among(size, further_draws)
-  summary = rankings.summarize(judging_of(size, verdicts))
+  summary = summary_of(size, verdicts)
   for place, row in rankings.placings(judging_of(size, verdicts), size) {
     :settled(holder) = decide(summary, place) else continue
     closest = challenge(summary, row, holder) else panic("there are two finalists or more")
@@ -58,7 +55,7 @@ test "a settled prize outlasts fewer verdicts than its margin" (
       List.filled(allowed, (Int(rival), Int(holder))),
       List.filled(allowed, (Int(holder), Int(rival))),
     ] {
-      later = rankings.summarize(judging_of(size, verdicts + added))
+      later = summary_of(size, verdicts + added)
       expect decide(later, place) == :settled(holder)
     }
   }

@@ -1,8 +1,8 @@
 // These tests run the real main on a simulated machine.
 import server/scenarios { CommandResult, run_command, start_command, write_file }
-import ./model
-import ./model_advice { Field }
-import ./model_report { expected_report }
+import ./testing/model
+import ./testing/model_advice { Field }
+import ./testing/model_report { expected_report }
 
 const chain = "winner,loser\nA,B\nB,C\nC,D\n"
 

@@ -1,14 +1,7 @@
-import ./judging { Judging, Verdict }
-import ./model
-import ./rankings
+import ./testing/counting { SmallSize, summary_of }
+import ./testing/model
 
-type SmallField = Int where 1 <= it <= 6
-
-fn summary_of(size: Int, verdicts: model.Verdicts) -> Summary {
-  rankings.summarize(Judging(size, verdicts.map(((winner, loser)) => Verdict { winner, loser })))
-}
-
-test "a prize is settled when every best ranking agrees" (size: SmallField, draws: List<(u8, u8)>) {
+test "a prize is settled when every best ranking agrees" (size: SmallSize, draws: List<(u8, u8)>) {
   verdicts = model.verdicts_among(size, draws)
   summary = summary_of(size, verdicts)
   best = model.best_rankings(size, verdicts)
@@ -19,7 +12,7 @@ test "a prize is settled when every best ranking agrees" (size: SmallField, draw
   }
 }
 
-test "the most even pairs are those nearest to half" (size: SmallField, draws: List<(u8, u8)>) {
+test "the most even pairs are those nearest to half" (size: SmallSize, draws: List<(u8, u8)>) {
   verdicts = model.verdicts_among(size, draws)
   best = model.best_rankings(size, verdicts)
   var gaps = List<(Pair, Int)>()

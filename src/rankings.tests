@@ -1,15 +1,5 @@
-import ./judging { Verdict }
-import ./model
-
-type SmallField = Int where 1 <= it <= 6
-
-fn judging_of(size: Int, verdicts: model.Verdicts) -> Judging {
-  Judging(size, verdicts.map(((winner, loser)) => Verdict { winner, loser }))
-}
-
-fn summary_of(size: Int, verdicts: model.Verdicts) -> Summary {
-  summarize(judging_of(size, verdicts))
-}
+import ./testing/counting { SmallSize, judging_of, summary_of }
+import ./testing/model
 
 fn expect_matches_model(size: Int, verdicts: model.Verdicts) {
   summary = summary_of(size, verdicts)
@@ -29,7 +19,7 @@ fn expect_matches_model(size: Int, verdicts: model.Verdicts) {
   }
 }
 
-test "matches a list of every ranking" (size: SmallField, draws: List<(u8, u8)>) {
+test "matches a list of every ranking" (size: SmallSize, draws: List<(u8, u8)>) {
   expect_matches_model(size, model.verdicts_among(size, draws))
 }
 
@@ -64,7 +54,7 @@ test "a cycle of sixteen can be broken at any one verdict" {
   expect summary.above[0][1] == 15 and summary.above[0][8] == 8
 }
 
-test "the stakes match a list of every ranking" (size: SmallField, draws: List<(u8, u8)>) {
+test "the stakes match a list of every ranking" (size: SmallSize, draws: List<(u8, u8)>) {
   verdicts = model.verdicts_among(size, draws)
   best = model.best_rankings(size, verdicts)
   for prizes in 1..=size {
@@ -82,7 +72,7 @@ test "with no verdicts on sixteen, a stake counts each prize and each place belo
   expect count_stakes(judging_of(16, []), 3)[15][0] == (15 + 14 + 13) * orders_of_the_others
 }
 
-test "the placings match a list of every ranking" (size: SmallField, draws: List<(u8, u8)>) {
+test "the placings match a list of every ranking" (size: SmallSize, draws: List<(u8, u8)>) {
   verdicts = model.verdicts_among(size, draws)
   everything = model.all_rankings(size)
   for place, row in placings(judging_of(size, verdicts), size) {

@@ -1,7 +1,7 @@
 import random
 import ./input
-import ./model
-import ./model_report { expected_report }
+import ./testing/model
+import ./testing/model_report { expected_report }
 
 fn report_of(rows: Str, prize_count: Int) -> Text {
   render(input.parse_contest("winner,loser\n{rows}"), prize_count)
