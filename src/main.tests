@@ -1,7 +1,7 @@
 // These tests run the real main on a simulated machine.
 import server/scenarios { CommandResult, run_command, start_command, write_file }
-import ./testing/model
-import ./testing/model_advice { Field }
+import ./testing/model { ModelContest }
+import ./testing/model_advice { expected_advice }
 import ./testing/model_report { expected_report }
 
 const chain = "winner,loser\nA,B\nB,C\nC,D\n"
@@ -16,8 +16,8 @@ fn refusal(exit_code: u8, message: Str) -> CommandResult {
 
 // The model's report on these finalists, which are given in the order that it should list them.
 fn report_on(names: [Text], verdicts: [(Int, Int)]) -> CommandResult {
-  best = model.best_rankings(names.size, verdicts)
-  CommandResult { stdout: expected_report(names, names, verdicts, best, min(3, names.size)) }
+  contest = ModelContest(names, names, verdicts, min(3, names.size))
+  CommandResult { stdout: expected_report(contest) }
 }
 
 test "the verdicts come from a file or from standard input" with scenarios {
@@ -951,12 +951,11 @@ test "the report is the one that a list of every ranking gives" (
   })
 
   prizes = if prize_draw is some(draw) { Int(draw) % names.size + 1 } else { min(3, names.size) }
-  stdout =
-    expected_report(names, listed, verdicts, model.best_rankings(names.size, verdicts), prizes)
-  field = Field { names, listed, verdicts, prizes }
-  advice = field.expected_advice()
+  contest = ModelContest(names, listed, verdicts, prizes)
+  stdout = expected_report(contest)
+  advice = expected_advice(contest)
   top = Int(top_draw) % (names.size * (names.size - 1) / 2 + 1) + 1  // up to one past the pairs
-  short_advice = field.expected_advice(top)
+  short_advice = expected_advice(contest, top)
 
   var stderr = ""
   for number in Entrant.all.filter_map(entrant => entrants.find(entrant)) {

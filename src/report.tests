@@ -1,6 +1,6 @@
 import random
 import ./input
-import ./testing/model
+import ./testing/model { ModelContest }
 import ./testing/model_report { expected_report }
 
 fn report_of(rows: Str, prize_count: Int) -> Text {
@@ -133,5 +133,5 @@ test "a large field's report is the one that a list of its best rankings gives" 
   listed = List.filled_by(tiers.sum(), number => "Table {number.zero_pad(2)}")
   names = shuffled(listed, seed)
   expect report_of(rows_of(shuffled(verdicts, seed), names), names.size)
-    == expected_report(names, listed, verdicts, best, names.size)
+    == expected_report(ModelContest { names, listed, verdicts, best, prizes: names.size })
 }

@@ -4,6 +4,25 @@
 // Pairs of a winner and a loser.
 pub type Verdicts = List<(Int, Int)>
 
+// All that the expected report and the expected advice are written from.
+pub data ModelContest {
+  names: List<Text>,   // each project's name, by its number
+  listed: List<Text>,  // the same names, in the report's order
+  verdicts: Verdicts,
+  best: List<List<Int>>,  // the best rankings
+  prizes: Int,
+}
+
+// Finds the best rankings in a list of every ranking.
+pub fn ModelContest.new(
+  names: [Text],
+  listed: [Text],
+  verdicts: Verdicts,
+  prizes: Int,
+) -> ModelContest {
+  ModelContest { names, listed, verdicts, best: best_rankings(names.size, verdicts), prizes }
+}
+
 pub fn all_rankings(size: Int) -> List<List<Int>> {
   if size == 0 { return [[]] }
 

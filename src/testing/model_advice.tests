@@ -1,42 +1,38 @@
 // What `--next` and `--top` add to the report, written from the tickets' words. Like the model, it
 // calls none of the program's code.
-import ./model
+import ./model { ModelContest }
 import ./model_report { ordinals }
-
-// `names` has each project's name, by its number, and `listed` has them in the report's order.
-pub data Field { names: List<Text>, listed: List<Text>, verdicts: model.Verdicts, prizes: Int }
-
-fn Field.projects(self) -> List<Int> { @listed.filter_map(name => @names.find(name)).map(Int) }
 
 fn holder(best: [List<Int>], place: Int) -> Int? {
   if best.all(ranking => ranking[place] == best[0][place]) { best[0][place] } else { none }
 }
 
 // Adds the verdict, and lists the rankings again.
-fn Field.win_lines(self, best: [List<Int>], winner: Int, loser: Int) -> List<Text> {
-  later = model.best_rankings(@names.size, @verdicts + [(winner, loser)])
+fn win_lines(contest: ModelContest, winner: Int, loser: Int) -> List<Text> {
+  ModelContest { names, verdicts, best, prizes, .. } = contest
+  later = model.best_rankings(names.size, verdicts + [(winner, loser)])
   var awards = List<Text>()
-  for place in 0..@prizes {
+  for place in 0..prizes {
     if holder(best, place) is none and holder(later, place) is some(project) {
-      awards.push("{ordinals[place]} for {@names[project]}")
+      awards.push("{ordinals[place]} for {names[project]}")
     }
   }
 
   if awards.is_empty() { return [] }
-  ["    A win for {@names[winner]} settles {awards.join(", ")}"]
+  ["    A win for {names[winner]} settles {awards.join(", ")}"]
 }
 
-fn Field.comparison_lines(self, top: Int?) -> List<Text> {
-  best = model.best_rankings(@names.size, @verdicts)
-  projects = @projects()
+fn comparison_lines(contest: ModelContest, top: Int?) -> List<Text> {
+  ModelContest { names, listed, best, prizes, .. } = contest
+  projects = listed.filter_map(name => names.find(name)).map(Int)
   var pairs = List<(Int, List<Text>)>()
   for at, first in projects {
     for second in projects[at + 1..] {
-      ahead = model.stake(best, @prizes, first, second)
-      behind = model.stake(best, @prizes, second, first)
+      ahead = model.stake(best, prizes, first, second)
+      behind = model.stake(best, prizes, second, first)
       if ahead == 0 or behind == 0 { continue }
-      line = "{@names[first]} ({ahead.with_commas()}) or {@names[second]} ({behind.with_commas()})"
-      wins = @win_lines(best, first, second) + @win_lines(best, second, first)
+      line = "{names[first]} ({ahead.with_commas()}) or {names[second]} ({behind.with_commas()})"
+      wins = win_lines(contest, first, second) + win_lines(contest, second, first)
       pairs.push((min(ahead, behind), [line] + wins))
     }
   }
@@ -58,27 +54,27 @@ fn Field.comparison_lines(self, top: Int?) -> List<Text> {
   lines
 }
 
-fn Field.margin_lines(self) -> List<Text> {
-  best = model.best_rankings(@names.size, @verdicts)
+fn margin_lines(contest: ModelContest) -> List<Text> {
+  ModelContest { names, listed, verdicts, best, prizes } = contest
   var lines = List<Text>()
-  for place in 0..@prizes {
+  for place in 0..prizes {
     project = holder(best, place) else continue
-    prize = "{ordinals[place]}: {@names[project]}"
-    if @names.size == 1 {
+    prize = "{ordinals[place]}: {names[project]}"
+    if names.size == 1 {
       lines.push("{prize}, unopposed")
       continue
     }
 
-    upsets = model.all_rankings(@names.size).filter(ranking => ranking[place] != project)
-    closest = model.best_among(upsets, @verdicts)
-    margin = model.contradicted(closest[0], @verdicts) - model.contradicted(best[0], @verdicts)
-    challengers = @listed.filter(name => closest.any(ranking => @names[ranking[place]] == name))
+    upsets = model.all_rankings(names.size).filter(ranking => ranking[place] != project)
+    closest = model.best_among(upsets, verdicts)
+    margin = model.contradicted(closest[0], verdicts) - model.contradicted(best[0], verdicts)
+    challengers = listed.filter(name => closest.any(ranking => names[ranking[place]] == name))
     lines.push("{prize}, margin {margin.with_commas()}, challenged by {challengers.join(" or ")}")
   }
 
   if lines.is_empty() { lines } else { ["", "Margins of the settled prizes"] + lines }
 }
 
-pub fn Field.expected_advice(self, top: Int? = none) -> Text {
-  "\n{(@comparison_lines(top) + @margin_lines()).join("\n")}\n"
+pub fn expected_advice(contest: ModelContest, top: Int? = none) -> Text {
+  "\n{(comparison_lines(contest, top) + margin_lines(contest)).join("\n")}\n"
 }

@@ -1,6 +1,6 @@
 // The report that a list of the best rankings calls for. It follows each project by its name, and
 // like the model, it calls none of the program's code.
-import ./model
+import ./model { ModelContest }
 
 type Ranking = List<Text>
 
@@ -61,14 +61,8 @@ fn pair_lines(names: [Text], best: [Ranking]) -> List<Text> {
   ["Most evenly divided pairs ({lines.size} are tied)"] + lines
 }
 
-// `names` has each project's name, by its number, and `listed` has them in the report's order.
-pub fn expected_report(
-  names: [Text],
-  listed: [Text],
-  verdicts: model.Verdicts,
-  best: [List<Int>],
-  prizes: Int,
-) -> Text {
+pub fn expected_report(contest: ModelContest) -> Text {
+  ModelContest { names, listed, verdicts, best, prizes } = contest
   named = best.map(ranking => ranking.map(project => names[project]))
   fewest = model.contradicted(best[0], verdicts)
   """
