@@ -1,17 +1,8 @@
-fn verdicts_in(text: Str) -> List<Text> {
-  contest = parse_contest(text)
-  contest.judging.verdicts.map(verdict => {
-    "{contest.names[verdict.winner]} > {contest.names[verdict.loser]}"
-  })
-}
-
-fn error_in(text: Str) -> Text {
-  _ = parse_contest(text) catch e { return "{e.line}: {e.problem.message()}" }
-  "no error"
-}
+import ./testing/reading { error_in, verdicts_in }
 
 test "every verdict is kept, including repeats and opposites" {
-  expect verdicts_in("winner,loser\nC,A\nC,A\nA,C\nB,C") == ["C > A", "C > A", "A > C", "B > C"]
+  expect verdicts_in("winner,loser\nC,A\nC,A\nA,C\nB,C")
+    == [("C", "A"), ("C", "A"), ("A", "C"), ("B", "C")]
 }
 
 test "finalists are numbered by name" {
@@ -19,12 +10,12 @@ test "finalists are numbered by name" {
 }
 
 test "columns are found by their headings" {
-  expect verdicts_in("Judge, Loser ,WINNER\nAnn,A,B\n") == ["B > A"]
+  expect verdicts_in("Judge, Loser ,WINNER\nAnn,A,B\n") == [("B", "A")]
 }
 
 test "a spreadsheet's export is read" {
   text = "\u{feff}winner,loser\r\n\"Eat, Sleep\",#1\r\n\r\n,\r\n"
-  expect verdicts_in(text) == ["Eat, Sleep > #1"]
+  expect verdicts_in(text) == [("Eat, Sleep", "#1")]
 }
 
 test "case, spacing, composed accents and invisible characters don't make a new project" {
@@ -114,28 +105,29 @@ test "a later header takes none of the sixteen places" {
 
 test "a project may be called Winner or Loser" {
   expect verdicts_in("winner,loser\nWinner,Atlas\nwinner,loser\nAtlas,Loser\n")
-    == ["Winner > Atlas", "Atlas > Loser"]
+    == [("Winner", "Atlas"), ("Atlas", "Loser")]
 }
 
 test "a header is a row that has both headings" {
   expect verdicts_in("winner,loser\nWinner,Loser\nlooser,winner\nA,B\n")
-    == ["looser > winner", "A > B"]
+    == [("looser", "winner"), ("A", "B")]
 }
 
 test "a heading in quotes of its own isn't a heading" {
   expect error_in(each("“winner”,“loser”\nA,B\n", "\"\"\"winner\"\"\",loser\nA,B\n"))
     == "1: expected a header with the columns winner and loser"
-  expect verdicts_in("winner,loser\n“Winner”,Loser\nA,Winner\n") == ["Winner > Loser", "A > Winner"]
+  expect verdicts_in("winner,loser\n“Winner”,Loser\nA,Winner\n")
+    == [("Winner", "Loser"), ("A", "Winner")]
 }
 
 test "a later header's other cells make no difference" {
   header = each("winner,loser", "winner,loser,,", "winner,loser,Winner", "winner,loser,\u{1b}")
-  expect verdicts_in("winner,loser,judge\nA,B,Ann\n{header}\nB,C,Bo\n") == ["A > B", "B > C"]
+  expect verdicts_in("winner,loser,judge\nA,B,Ann\n{header}\nB,C,Bo\n") == [("A", "B"), ("B", "C")]
 }
 
 test "a spreadsheet's later sheet may begin with a quote or a blank line" {
   header = each("\u{feff}\"winner\",\"loser\"", "\u{feff}\r\nwinner,loser")
-  expect verdicts_in("winner,loser\r\nA,B\r\n{header}\r\nB,C\r\n") == ["A > B", "B > C"]
+  expect verdicts_in("winner,loser\r\nA,B\r\n{header}\r\nB,C\r\n") == [("A", "B"), ("B", "C")]
 }
 
 test "both headings in other columns are refused, however wide the row is" {
@@ -181,14 +173,14 @@ test "every verdict has as many cells as the first header" {
 
 test "a sheet that begins with an empty row can come first or later" {
   sheet = each(",\nwinner,loser\nB,C\n", "\u{feff}\"\",\"\"\r\nwinner,loser\r\nB,C\r\n")
-  expect verdicts_in("{sheet}winner,loser\nA,B\n") == ["B > C", "A > B"]
-  expect verdicts_in("winner,loser\nA,B\n{sheet}") == ["A > B", "B > C"]
+  expect verdicts_in("{sheet}winner,loser\nA,B\n") == [("B", "C"), ("A", "B")]
+  expect verdicts_in("winner,loser\nA,B\n{sheet}") == [("A", "B"), ("B", "C")]
 }
 
 test "a sheet whose other columns share a heading can come first or later" {
   sheet = "winner,loser,note,Note\nB,C,,\n"
-  expect verdicts_in("{sheet}winner,loser,note,room\nA,B,,\n") == ["B > C", "A > B"]
-  expect verdicts_in("winner,loser,note,room\nA,B,,\n{sheet}") == ["A > B", "B > C"]
+  expect verdicts_in("{sheet}winner,loser,note,room\nA,B,,\n") == [("B", "C"), ("A", "B")]
+  expect verdicts_in("winner,loser,note,room\nA,B,,\n{sheet}") == [("A", "B"), ("B", "C")]
 }
 
 test "the header has to be the first row that isn't empty" {
@@ -206,7 +198,7 @@ const scotland = "🏴\u{e0067}\u{e0062}\u{e0073}\u{e0063}\u{e0074}\u{e007f}"
 
 test "teams that differ only in their flags are different projects" {
   expect verdicts_in("winner,loser\nTeam {england},A\nA,Team {scotland}\n")
-    == ["Team {england} > A", "A > Team {scotland}"]
+    == [("Team {england}", "A"), ("A", "Team {scotland}")]
 }
 
 // No two of these look alike, alone or side by side.
@@ -230,12 +222,12 @@ test "names that look different are different projects" (
 ) {
   names = Symbol.all.map(middle => (before + [middle] + after).map(symbol => symbol.text).join(""))
   rows = names.map(name => "{name},Atlas\n").join("")
-  expect verdicts_in("winner,loser\n{rows}") == names.map(name => "{name} > Atlas")
+  expect verdicts_in("winner,loser\n{rows}") == names.map(name => (name, copy "Atlas"))
 }
 
 test "a direction mark doesn't make a new project, and isn't shown" {
   expect verdicts_in("winner,loser\n\u{200f}שלום,Atlas\u{200e}\nAtlas,שלום\n")
-    == ["שלום > Atlas", "Atlas > שלום"]
+    == [("שלום", "Atlas"), ("Atlas", "שלום")]
   expect parse_contest("winner,loser\n", parse_roster("\u{61c} نور\n")).names == ["نور"]
 }
 
@@ -356,6 +348,6 @@ test "any number of invisible characters never split a project or merge two" (
 
 test "a spreadsheet's empty sheet can come first or later" {
   (empty, sheet) = ("\u{feff}\r\n", "\u{feff}\"winner\",\"loser\"\r\nA,B\r\n")
-  expect verdicts_in(each(empty + sheet, sheet + empty, empty + empty + sheet)) == ["A > B"]
-  expect verdicts_in(sheet + empty + sheet) == ["A > B", "A > B"]
+  expect verdicts_in(each(empty + sheet, sheet + empty, empty + empty + sheet)) == [("A", "B")]
+  expect verdicts_in(sheet + empty + sheet) == [("A", "B"), ("A", "B")]
 }

@@ -3,6 +3,7 @@ import server/scenarios { CommandResult, run_command, start_command, write_file 
 import ./testing/model { ModelContest }
 import ./testing/model_advice { expected_advice }
 import ./testing/model_report { expected_report }
+import ./testing/reading { joined_rows_message }
 
 const chain = "winner,loser\nA,B\nB,C\nC,D\n"
 
@@ -224,9 +225,6 @@ test "Winner against Loser is a header, unless a name is in curly quotes" with s
   })
 }
 
-const joined_rows = "a stray quote or a ditto mark may have joined rows: "
-  + "two or more of this row's lines have enough commas to be rows"
-
 test "ditto marks get a message and no report" with scenarios {
   rows = each(
     "\",Beacon,Atlas\n\",Beacon,Cinder\n",
@@ -235,7 +233,7 @@ test "ditto marks get a message and no report" with scenarios {
   )
   with_tool(() => {
     expect run_command("", input: "judge,winner,loser\nAnn,Atlas,Beacon\n{rows}")
-      == refusal(1, "standard input: line 3: {joined_rows}")
+      == refusal(1, "standard input: line 3: {joined_rows_message}")
   })
 }
 
@@ -251,9 +249,9 @@ test "stray quotes get a message and no report" with scenarios {
   with_tool(() => {
     write_file("finalists.txt", "Atlas\nBeacon\nCinder\n")
     expect run_command("--finalists finalists.txt", input: notes)
-      == refusal(1, "standard input: line 2: {joined_rows}")
+      == refusal(1, "standard input: line 2: {joined_rows_message}")
     expect run_command("", input: "winner,loser\nAtlas,Beacon\n\nAtlas,\"Beacon\nCinder,Drift\"\n")
-      == refusal(1, "standard input: line 4: {joined_rows}")
+      == refusal(1, "standard input: line 4: {joined_rows_message}")
   })
 }
 
@@ -271,7 +269,8 @@ test "a note may have several lines, unless two of them could be rows" with scen
   with_tool(() => {
     expect run_command("", input: accepted)
       == report_on(["Atlas", "Beacon", "Cinder"], [(0, 1), (1, 2), (0, 2)])
-    expect run_command("", input: refused) == refusal(1, "standard input: line 3: {joined_rows}")
+    expect run_command("", input: refused)
+      == refusal(1, "standard input: line 3: {joined_rows_message}")
   })
 }
 

@@ -4,6 +4,7 @@ import random
 import ./input { BadLine, Contest, Problem, parse_contest, parse_roster }
 import ./repeats { Repeat }
 import ./report
+import ./testing/reading { error_in, joined_rows_message, verdicts_in }
 
 // Two of the projects have the names of the headings, and two come close.
 table Entrant | title: Str {
@@ -95,25 +96,14 @@ fn verdicts_of(sheets: [Sheet]) -> List<(Text, Text)> {
   sheets.flat_map(sheet => sheet.verdicts().map(((won, lost)) => ("{won.title}", "{lost.title}")))
 }
 
-fn verdicts_in(contest: Contest) -> List<(Text, Text)> {
-  contest.judging.verdicts.map(verdict => {
-    (contest.names[verdict.winner], contest.names[verdict.loser])
-  })
-}
-
-// Returns the line and the message, or none if the text is accepted.
-fn refusal_of(text: Str) -> (Int, Text)? {
-  _ = parse_contest(text) catch e { return (e.line, e.problem.message()) }
-  none
-}
-
 type Sheets = List<Sheet> where it.size > 0
 
 test "joined sheets have just the verdicts that the judges gave" (sheets: Sheets, layout: Layout) {
-  contest = parse_contest(joined(sheets, layout))
+  text = joined(sheets, layout)
   given = verdicts_of(sheets)
-  expect verdicts_in(contest) == given
-  expect Set.of(contest.names) == Set.of(given.flat_map(((winner, loser)) => [winner, loser]))
+  expect verdicts_in(text) == given
+  expect Set.of(parse_contest(text).names)
+    == Set.of(given.flat_map(((winner, loser)) => [winner, loser]))
 }
 
 // A file that has no header, because there's nothing in it to see.
@@ -132,7 +122,7 @@ test "empty sheets change no verdict, wherever they're joined" (
   gap = empties.map(empty => empty.csv()).join("")
   for at in 0..=sheets.size {
     text = joined(sheets[..at], layout) + gap + joined(sheets[at..], layout)
-    expect verdicts_in(parse_contest(text)) == verdicts_of(sheets)
+    expect verdicts_in(text) == verdicts_of(sheets)
   }
 }
 
@@ -174,17 +164,15 @@ test "a blank row of any width changes nothing but the line numbers, wherever it
     })
 
     expect parse_contest(text) == Contest { ..contest, repeats: moved }
-    expect refusal_of(text + "x\n") is some((line, _)) and line == text.count("\n") + 1
+    expect error_in(text + "x\n").starts_with("{text.count("\n") + 1}: ")
   }
 }
 
 test "a blank row of several lines is refused only if two of them have the commas of a row" {
   sheet = "winner,loser,note\nA,B,\n"
   (above, below) = each(("", sheet), (sheet, ""))
-  expect verdicts_in(parse_contest("{above},,,\"\n\",\n{below}")) == [("A", "B")]
-  expect refusal_of("{above},,\"\n\",,\n{below}") is some((line, message))
-    and line == above.count("\n") + 1
-    and message.starts_with("a stray quote or a ditto mark may have joined rows")
+  expect verdicts_in("{above},,,\"\n\",\n{below}") == [("A", "B")]
+  expect error_in("{above},,\"\n\",,\n{below}") == "{above.count("\n") + 1}: {joined_rows_message}"
 }
 
 // Returns the finalists, or none if the input is refused.
@@ -292,11 +280,10 @@ test "a missing line break between sheets never changes the verdicts" (
   later_layout: Layout?,
 ) {
   above = joined(earlier, layout).trim_suffix("\n").trim_suffix("\r")
-  contest = parse_contest(above + joined(later, later_layout else layout)) catch _ { return }
+  found = verdicts_in(above + joined(later, later_layout else layout)) catch _ { return }
 
   // Its byte order mark can then end up on a name, which is still the same project's.
-  found = verdicts_in(contest).map(((won, lost)) => (unmarked(won), unmarked(lost)))
-  expect found == verdicts_of(earlier + later)
+  expect found.map(((won, lost)) => (unmarked(won), unmarked(lost))) == verdicts_of(earlier + later)
 }
 
 // Quotes pair up across cells and lines, so this tries every choice of cells in three rows.
@@ -352,20 +339,18 @@ test "a ditto mark is never a finalist, and is ignored in another column" (
   cell = exported(typed)
   above = joined(sheets, layout)
   for row in [layout.row(cell, "Atlas", "Ann"), layout.row("Atlas", cell, "Ann")] {
-    expect refusal_of(above + row) is some((line, message))
-      and line == above.count("\n") + 1
-      and message.contains("ditto mark")
+    expect error_in(above + row) == "{above.count("\n") + 1}: {Problem.ditto_name.message()}"
   }
 
   expect parse_roster("Atlas\n{typed}\n") fails BadLine { line: 2, .. }
-  expect verdicts_in(parse_contest(above + layout.row("Atlas", "Closer", cell)))
+  expect verdicts_in(above + layout.row("Atlas", "Closer", cell))
     == verdicts_of(sheets) + [("Atlas", "Closer")]
 }
 
 test "a name may have a quote along with other text" {
   mark = each(Ditto.all).mark
   name = each("{mark}Fox", "7{mark}", "{mark}{mark}7")
-  expect verdicts_in(parse_contest("winner,loser\n{exported(name)},Atlas\n")) == [(name, "Atlas")]
+  expect verdicts_in("winner,loser\n{exported(name)},Atlas\n") == [(name, "Atlas")]
 }
 
 test "two quotes never lose a row, wherever they fall below the first header" {
@@ -378,8 +363,8 @@ test "two quotes never lose a row, wherever they fall below the first header" {
   for close in 0..=rows.size {
     for open in 0..=close {
       quoted = "{rows[..open]}\"{rows[open..close]}\"{rows[close..]}"
-      contest = parse_contest("{header}\n{quoted}\n".replace("\n", ending)) catch _ { continue }
-      expect verdicts_in(contest) == [("A", "B"), ("B", "C"), ("C", "A")]
+      found = verdicts_in("{header}\n{quoted}\n".replace("\n", ending)) catch _ { continue }
+      expect found == [("A", "B"), ("B", "C"), ("C", "A")]
     }
   }
 }
@@ -399,8 +384,8 @@ test "any number of stray quotes never lose a verdict" {
       text.add("{stray.before}{word}{stray.after}{if at % 3 == 2 { "\n" } else { "," }}")
     }
 
-    contest = parse_contest(text) catch _ { continue }
-    expect verdicts_in(contest) == [("A", "B"), ("B", "C"), ("C", "A")]
+    found = verdicts_in(text) catch _ { continue }
+    expect found == [("A", "B"), ("B", "C"), ("C", "A")]
   }
 }
 
@@ -438,11 +423,9 @@ test "a note is ignored, unless two lines of its row have the commas of a row" (
 
   text = "{above}{row}\n{below}"
   if row.lines().count(line => line.count(",") >= header.count(",")) < 2 {
-    expect verdicts_in(parse_contest(text)) == [("Atlas", "Closer")]
+    expect verdicts_in(text) == [("Atlas", "Closer")]
   } else {
-    expect refusal_of(text) is some((line, message))
-      and line == above.count("\n") + 1
-      and message.starts_with("a stray quote or a ditto mark may have joined rows")
+    expect error_in(text) == "{above.count("\n") + 1}: {joined_rows_message}"
   }
 }
 
@@ -569,6 +552,6 @@ test "double quotes don't make a name of nothing, of a ditto mark or of the winn
     ("”", Problem.ditto_name),
     ("atlas", Problem.beats_itself("Atlas")),
   )
-  expect refusal_of("winner,loser\nAtlas,{exported(wrapped(name, wrappings))}\n")
-    == (2, problem.message())
+  expect error_in("winner,loser\nAtlas,{exported(wrapped(name, wrappings))}\n")
+    == "2: {problem.message()}"
 }
