@@ -4,21 +4,14 @@ import ./testing/model { ModelContest }
 import ./testing/model_advice { expected_advice }
 import ./testing/model_report { expected_report }
 import ./testing/reading { joined_rows_message }
+import ./testing/results { refusal, report_on, unjudged_warning }
 
-const chain = "winner,loser\nA,B\nB,C\nC,D\n"
+// Every run can read this as chain.csv.
+pub const chain = "winner,loser\nA,B\nB,C\nC,D\n"
 
-fn with_tool(scene: fn()) {
+// Runs the real main on a simulated machine. It's here, since no other file can name main.
+pub fn with_tool(scene: fn()) {
   scenarios.run(main, autostart: false, files: [("chain.csv", chain)], scene)
-}
-
-fn refusal(exit_code: u8, message: Str) -> CommandResult {
-  CommandResult { exit_code, stderr: "prizes: {message}\n" }
-}
-
-// The model's report on these finalists, which are given in the order that it should list them.
-fn report_on(names: [Text], verdicts: [(Int, Int)]) -> CommandResult {
-  contest = ModelContest(names, names, verdicts, min(3, names.size))
-  CommandResult { stdout: expected_report(contest) }
 }
 
 test "the verdicts come from a file or from standard input" with scenarios {
@@ -126,10 +119,6 @@ test "a seventeenth finalist gets a message and no report" with scenarios {
     expect run_command("", input: "winner,loser\n{rows}")
       == refusal(1, "standard input: line 17: \"P17\" is one more than the limit of 16 finalists")
   })
-}
-
-fn unjudged_warning(name: Str) -> Text {
-  "prizes: warning: finalists.txt: no verdict names \"{name}\"\n"
 }
 
 test "a heading in the list of finalists is a finalist, and gets a warning" with scenarios {
@@ -452,7 +441,7 @@ test "a warning names its file, and comes only with a report" with scenarios {
 }
 
 // The cells under judge,note,winner,loser. No two rows are the same, though most come close.
-table Row     | cells: List<Text> {
+table NearRow | cells: List<Text> {
   usual       | ["Ann", "", "Atlas", "Beacon"]
   opposite    | ["Ann", "", "Beacon", "Atlas"]
   other_judge | ["Bo", "", "Atlas", "Beacon"]
@@ -467,7 +456,7 @@ table Row     | cells: List<Text> {
 // How a sheet was saved, which makes no difference to whether it repeats another.
 type Saving { has_other_header: Bool, has_crlf: Bool, is_quoted: Bool, has_blank_rows: Bool }
 
-fn Saving.csv(self, rows: [Row]) -> Text {
+fn Saving.csv(self, rows: [NearRow]) -> Text {
   var lines: List<Text> = [
     if @has_other_header { "\u{feff}Name,,WINNER,Loser" } else { "judge,note,winner,loser" },
   ]
@@ -486,7 +475,7 @@ fn Saving.csv(self, rows: [Row]) -> Text {
 }
 
 // Runs the command on the sheets, and then on one sheet that has all their rows.
-fn expect_repeats_named(sheets: [(List<Row>, Saving)]) {
+fn expect_repeats_named(sheets: [(List<NearRow>, Saving)]) {
   var text = "", stderr = "", header_lines = List<Int>()
   for at, (rows, saving) in sheets {
     header_lines.push(text.count("\n") + 1)
@@ -509,25 +498,25 @@ const plain_saving = Saving {
   has_blank_rows: false,
 }
 
-type Rows = List<Row> where it.size <= 3
-type Originals = List<Rows> where 1 <= it.size <= 4
+type NearRows = List<NearRow> where it.size <= 3
+type Originals = List<NearRows> where 1 <= it.size <= 4
 type Copies = List<(u8, Saving)> where it.size > 0
 
 test "just the sheets that repeat an earlier one get a warning, and the report is the same" (
   originals: Originals,
   copies: Copies,
 ) with scenarios {
-  sheets: List<(List<Row>, Saving)> =
+  sheets: List<(List<NearRow>, Saving)> =
     copies.map(((pick, saving)) => (originals[Int(pick) % originals.size], saving))
   with_tool(() => expect_repeats_named(sheets))
 }
 
 test "a sheet is no repeat if one cell, or the order or number of its rows, differs"
     with scenarios {
-  var sheets = List<(List<Row>, Saving)>()
-  for first in Row.all {
+  var sheets = List<(List<NearRow>, Saving)>()
+  for first in NearRow.all {
     sheets.push(([first], plain_saving))
-    for second in Row.all { sheets.push(([first, second], plain_saving)) }
+    for second in NearRow.all { sheets.push(([first, second], plain_saving)) }
   }
 
   with_tool(() => {

@@ -1,104 +1,14 @@
-// Draws judges' sheets, writes them as CSV and joins them. What each verdict meant is known from
-// the draw, so these tests don't depend on how a header is recognized.
 import random
 import ./input { BadLine, Contest, Problem, parse_contest, parse_roster }
 import ./repeats { Repeat }
 import ./report
+import ./testing/drawn_sheets { Contender, DrawnSheet, DrawnSheets, Layout, joined, verdicts_of }
 import ./testing/reading { error_in, joined_rows_message, verdicts_in }
 
-// Two of the projects have the names of the headings, and two come close.
-table Entrant | title: Str {
-  atlas       | "Atlas"
-  winner      | "Winner"
-  loser       | "Loser"
-  winners     | "Winners"
-  closer      | "Closer"
-}
-
-// The ways that a heading gets typed or exported.
-type Typing = plain | upper | spaced | quoted | unicode_spaced | with_invisible
-
-fn Typing.cell(self, heading: Str) -> Text {
-  match self {
-    :plain => heading
-    :upper => heading.upper_ascii()
-    :spaced => " {heading}\t "
-    :quoted => "\"{heading}\""
-    :unicode_spaced => "\u{a0}{heading}\u{2003}"
-    :with_invisible => "\u{200b} {heading}"
-  }
-}
-
-type Column = Int where 0 <= it < 3
-
-// Three columns, of which the one that's left over has the judge.
-type Layout { winner: Column, loser: Column } where winner != loser
-
-fn Layout.row(self, winner: Str, loser: Str, judge: Str) -> Text {
-  var cells: List<Text> = [judge, judge, judge]
-  cells[@winner] = winner
-  cells[@loser] = loser
-  cells.join(",")
-}
-
-table JudgeHeading | cell: Str {
-  plain            | "judge"
-  blank            | ""
-  two_lines        | "\"Name of\njudge\""
-}
-
-// A spreadsheet exports the empty rows above a header too.
-table Margin  | lines: List<Text> {
-  nothing     | []
-  blank_line  | [""]
-  empty_row   | [",,"]
-  quoted_rows | [`"","",""`, "", `" ",,`]
-}
-
-type Sheet {
-  has_byte_order_mark: Bool,
-  margin: Margin,
-  has_crlf: Bool,
-  winner_typing: Typing,
-  loser_typing: Typing,
-  judge_heading: JudgeHeading,
-  draws: List<(Entrant, Entrant)>,
-}
-
-// Leaves out what can't be a verdict: a project against itself, and Winner against Loser.
-fn Sheet.verdicts(self) -> List<(Entrant, Entrant)> {
-  @draws.filter(pair => pair.0 != pair.1 and pair is not (:winner, :loser) | (:loser, :winner))
-}
-
-fn Sheet.line_ending(self) -> Text {
-  if @has_crlf { "\r\n" } else { "\n" }
-}
-
-// Each row comes with its line ending.
-fn Sheet.rows(self, layout: Layout) -> List<Text> {
-  var lines: List<Text> = @margin.lines
-  lines.push(
-    layout.row(@winner_typing.cell("winner"), @loser_typing.cell("loser"), @judge_heading.cell)
-  )
-  for (won, lost) in @verdicts() { lines.push(layout.row(won.title, lost.title, "Ann")) }
-
-  if @has_byte_order_mark { lines[0].insert(0, "\u{feff}") }
-  lines.map(line => line + @line_ending())
-}
-
-fn Sheet.csv(self, layout: Layout) -> Text { @rows(layout).join("") }
-
-fn joined(sheets: [Sheet], layout: Layout) -> Text {
-  sheets.map(sheet => sheet.csv(layout)).join("")
-}
-
-fn verdicts_of(sheets: [Sheet]) -> List<(Text, Text)> {
-  sheets.flat_map(sheet => sheet.verdicts().map(((won, lost)) => ("{won.title}", "{lost.title}")))
-}
-
-type Sheets = List<Sheet> where it.size > 0
-
-test "joined sheets have just the verdicts that the judges gave" (sheets: Sheets, layout: Layout) {
+test "joined sheets have just the verdicts that the judges gave" (
+  sheets: DrawnSheets,
+  layout: Layout,
+) {
   text = joined(sheets, layout)
   given = verdicts_of(sheets)
   expect verdicts_in(text) == given
@@ -115,7 +25,7 @@ fn EmptySheet.csv(self) -> Text {
 }
 
 test "empty sheets change no verdict, wherever they're joined" (
-  sheets: Sheets,
+  sheets: DrawnSheets,
   empties: List<EmptySheet>,
   layout: Layout,
 ) {
@@ -142,7 +52,7 @@ fn after_gap(line: Int, above: [Text]) -> Int {
 }
 
 // The whole input is read again for each position, so a long sheet would be slow.
-type ShortSheet = Sheet where it.draws.size <= 5
+type ShortSheet = DrawnSheet where it.draws.size <= 5
 
 test "a blank row of any width changes nothing but the line numbers, wherever it's added" (
   sheet: ShortSheet,
@@ -202,31 +112,32 @@ test "the list of finalists skips just the lines that are blank rows among the v
   }
 }
 
-fn report_of(text: Str) -> Text {
-  roster = parse_roster(Entrant.all.map(entrant => entrant.title).join("\n"))
+fn report_on_contenders(text: Str) -> Text {
+  roster = parse_roster(Contender.all.map(contender => contender.title).join("\n"))
   report.render(parse_contest(text, roster), 3)
 }
 
 test "sheets joined in any order give the report of one sheet" (
-  sheets: Sheets,
+  sheets: DrawnSheets,
   layout: Layout,
   seed: u64,
 ) {
   rows = verdicts_of(sheets).map(((winner, loser)) => "{winner},{loser}\n").join("")
-  var rng = random.new(seed), shuffled: List<Sheet> = copy sheets
+  var rng = random.new(seed), shuffled: List<DrawnSheet> = copy sheets
   rng.shuffle(edit shuffled)
-  expect report_of(joined(shuffled, layout)) == report_of("winner,loser\n{rows}")
+  expect report_on_contenders(joined(shuffled, layout))
+    == report_on_contenders("winner,loser\n{rows}")
 }
 
 test "a sheet with other columns is refused at its header" (
-  earlier: Sheets,
+  earlier: DrawnSheets,
   layout: Layout,
-  odd: Sheet,
+  odd: DrawnSheet,
   odd_layout: Layout,
 ) {
   if odd_layout == layout { return }
   above = joined(earlier, layout)
-  header_line = above.count("\n") + odd.margin.lines.size + 1
+  header_line = above.count("\n") + odd.top_rows.lines.size + 1
   _ = parse_contest(above + odd.csv(odd_layout)) catch BadLine { line, problem } {
     expect line == header_line
     expect problem.message().starts_with("this header differs from the first")
@@ -251,10 +162,10 @@ table Mistake     | winner: Str | loser: Str    | judge: Str {
 }
 
 test "one row that can't be understood is refused, wherever it is" (
-  earlier: Sheets,
+  earlier: DrawnSheets,
   mistake: Mistake,
   rest_of_sheet: List<Bool>,
-  later: List<Sheet>,
+  later: List<DrawnSheet>,
   layout: Layout,
 ) {
   above = joined(earlier, layout)
@@ -262,7 +173,7 @@ test "one row that can't be understood is refused, wherever it is" (
   rows =
     rest_of_sheet.map(is_empty => if is_empty { ",," } else { layout.row("Atlas", "Closer", "Bo") })
   text = "{above}{([bad_row] + rows).join("\n")}\n{joined(later, layout)}"
-  _ = report_of(text) catch BadLine { line, .. } {
+  _ = report_on_contenders(text) catch BadLine { line, .. } {
     expect line == above.count("\n") + 1
     return
   }
@@ -274,8 +185,8 @@ fn unmarked(name: Str) -> Text { name.trim_suffix("\u{feff}") }
 
 // The join may be harmless, if the next sheet begins with a blank line.
 test "a missing line break between sheets never changes the verdicts" (
-  earlier: Sheets,
-  later: Sheets,
+  earlier: DrawnSheets,
+  later: DrawnSheets,
   layout: Layout,
   later_layout: Layout?,
 ) {
@@ -307,10 +218,10 @@ test "a sheet with ditto marks is refused, wherever they are" {
   }
 }
 
-table Ditto | mark: Str {
-  straight  | `"`
-  opening   | "“"
-  closing   | "”"
+table DoubleQuote | mark: Str {
+  straight        | `"`
+  opening         | "“"
+  closing         | "”"
 }
 
 // These can't be seen in a cell.
@@ -330,12 +241,12 @@ fn padded(text: Str, before: [Padding], after: [Padding]) -> Text {
 fn exported(cell: Str) -> Text { "\"{cell.replace(`"`, `""`)}\"" }
 
 test "a ditto mark is never a finalist, and is ignored in another column" (
-  sheets: Sheets,
+  sheets: DrawnSheets,
   layout: Layout,
   before: List<Padding>,
   after: List<Padding>,
 ) {
-  typed = padded(each(Ditto.all).mark, before, after)
+  typed = padded(each(DoubleQuote.all).mark, before, after)
   cell = exported(typed)
   above = joined(sheets, layout)
   for row in [layout.row(cell, "Atlas", "Ann"), layout.row("Atlas", cell, "Ann")] {
@@ -348,7 +259,7 @@ test "a ditto mark is never a finalist, and is ignored in another column" (
 }
 
 test "a name may have a quote along with other text" {
-  mark = each(Ditto.all).mark
+  mark = each(DoubleQuote.all).mark
   name = each("{mark}Fox", "7{mark}", "{mark}{mark}7")
   expect verdicts_in("winner,loser\n{exported(name)},Atlas\n") == [(name, "Atlas")]
 }
@@ -495,7 +406,7 @@ test "a name that's typed two ways can't be listed twice or beat itself" (title:
 }
 
 // A pair of double quotes around a name, and what can't be seen on either side of each.
-type Wrapping { open: Ditto, close: Ditto, outside: Padding?, inside: Padding? }
+type Wrapping { open: DoubleQuote, close: DoubleQuote, outside: Padding?, inside: Padding? }
 
 fn wrapped(name: Str, wrappings: [Wrapping]) -> Text {
   var text: Text = name
