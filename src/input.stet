@@ -2,113 +2,15 @@
 part proofs/input
 
 import csv
-import unicode
 import ./judging { Judging, Verdict }
+import ./names { Name, heading_key, parse_name }
+import ./problems { BadLine, Problem }
 import ./repeats { Repeat, Sheet }
 import ./subsets { Project, max_finalists }
 
 // The finalists' names, by number, and the verdicts on them, which include those of the repeats.
 pub data Contest { names: List<Text>, judging: Judging, repeats: List<Repeat> = [] }
   where names.size == judging.size
-
-pub data BadLine { line: Int, problem: Problem }
-
-pub type Problem =
-  | bad_csv(csv.ErrorKind)
-  | missing_header
-  | different_header
-  | joined_rows
-  | blank_name
-  | ditto_name
-  | unprintable_name
-  | beats_itself(Text)
-  | too_many_finalists(Text)
-  | not_a_finalist(Text)
-  | listed_twice(Text)
-
-pub fn Problem.message(self) -> Text {
-  match self {
-    :bad_csv(kind) => "{kind.message()}"
-    :missing_header => "expected a header with the columns winner and loser"
-    :different_header =>
-      "this header differs from the first: winner and loser have to be in the same columns"
-    :joined_rows => "a stray quote or a ditto mark may have joined rows: "
-      + "two or more of this row's lines have enough commas to be rows"
-    :blank_name => "a project's name is blank"
-    :ditto_name => "a project's name is only a ditto mark: write out the name that it stands for"
-    :unprintable_name => "a project's name has a control character"
-    :beats_itself(name) => "\"{name}\" is both the winner and the loser"
-    :too_many_finalists(name) =>
-      "\"{name}\" is one more than the limit of {max_finalists} finalists"
-    :not_a_finalist(name) => "\"{name}\" isn't in the list of finalists"
-    :listed_twice(name) => "\"{name}\" is listed twice"
-  }
-}
-
-// Two names with the same key are the same project.
-type Name { key: Text, spelling: Text }
-
-// Unicode doesn't call this a space, but people paste it as one.
-const blank_braille = "\u{2800}"
-
-fn single_spaced(text: Str) -> Text { unicode.words(text.replace(blank_braille, " ")).join(" ") }
-
-// Unicode's own list leaves out the marks for an annotation, and for a picture in copied text.
-fn is_invisible(char: Char) -> Bool {
-  unicode.is_default_ignorable(char) or char is '\u{fff9}'..='\u{fffc}'
-}
-
-// A phone or a word processor curls the quotes that are typed.
-table straightened(char: Char) -> Char {
-  '‘' or '’' => '\''
-  '“' or '”' => '"'
-  else       => char
-}
-
-// This is the only invisible character that ends a flag.
-const cancel_tag = '\u{e007f}'
-
-// Straightens the quotes, and leaves out the invisible characters. Tags are among them, except
-// after a black flag, where they say which flag to show, such as Scotland's.
-fn plain_form(text: Str) -> Text {
-  var plain = "", is_in_flag = false
-  for char in text.chars {
-    spells_flag = is_in_flag and char is '\u{e0020}'..='\u{e007e}'
-    if spells_flag or not is_invisible(char) {
-      plain.push_char(straightened(char))
-      is_in_flag = spells_flag or char == '🏴'
-    } else if char == cancel_tag {
-      is_in_flag = false
-    }
-  }
-
-  plain
-}
-
-// These invisible marks are common in Hebrew and Arabic text, but aren't safe to print.
-fn without_direction_marks(text: Str) -> Text {
-  if text.is_ascii() { return text }  // This saves most names three copies.
-  text.replace("\u{200e}", "").replace("\u{200f}", "").replace("\u{61c}", "")
-}
-
-// An editor may curl CSV's own quotes, which then stay in the cell. They're straight again by now.
-fn unquoted(name: Str) -> Str {
-  var rest = name
-  while rest.strip_prefix(`"`) is some(opened) and opened.strip_suffix(`"`) is some(inside) {
-    rest = unicode.trim(inside)
-  }
-
-  rest
-}
-
-fn parse_name(typed: Str) -> Name {
-  spelling = single_spaced(without_direction_marks(typed))
-  if spelling.chars.any(char => char.is_unsafe_to_print()) { fail Problem.unprintable_name }
-  key = unicode.name_key(unquoted(single_spaced(plain_form(spelling))))
-  if key.is_empty() { fail Problem.blank_name }
-  if key == `"` { fail Problem.ditto_name }
-  Name { key, spelling }
-}
 
 // The finalists, numbered in the order that they were met. A closed roster is the organizers' own
 // list, which a verdict can't change.
@@ -229,9 +131,6 @@ fn Roster.contest(self, verdicts: [Verdict]) -> Contest {
     judging: Judging(@finalists.size, renumbered),
   }
 }
-
-// A later sheet's byte order mark is one of the invisible characters that this leaves out.
-fn heading_key(cell: Str) -> Text { unicode.name_key(single_spaced(plain_form(cell))) }
 
 fn is_heading(cell: Str, heading: Str) -> Bool {
   // Every cell of the input comes here, so its ASCII letters rule most out before a key is made.

@@ -1,3 +1,4 @@
+import unicode
 import ./testing/reading { error_in, verdicts_in }
 
 test "every verdict is kept, including repeats and opposites" {

@@ -4,6 +4,7 @@ import cli
 import io
 import system
 import ./input
+import ./problems { BadLine }
 import ./report
 import ./subsets { max_finalists }
 
@@ -46,7 +47,7 @@ fn read_source(file: cli.File?) -> Source {
   Source { name, text }
 }
 
-fn Source.failure(self, bad: input.BadLine) -> Failure {
+fn Source.failure(self, bad: BadLine) -> Failure {
   :bad_input("{@name}: line {bad.line}: {bad.problem.message()}")
 }
 

@@ -1,5 +1,6 @@
 import random
-import ./input { BadLine, Contest, Problem, parse_contest, parse_roster }
+import ./input { Contest, parse_contest, parse_roster }
+import ./problems { BadLine, Problem }
 import ./repeats { Repeat }
 import ./report
 import ./testing/drawn_sheets { Contender, DrawnSheet, DrawnSheets, Layout, joined, verdicts_of }
