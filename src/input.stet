@@ -8,9 +8,11 @@ import ./problems { BadLine, Problem }
 import ./repeats { Repeat, Sheet }
 import ./subsets { Project, max_finalists }
 
-// The finalists' names, by number, and the verdicts on them, which include those of the repeats.
-pub data Contest { names: List<Text>, judging: Judging, repeats: List<Repeat> = [] }
-  where names.size == judging.size
+// The finalists' names, by number, and the verdicts on them.
+pub data Contest { names: List<Text>, judging: Judging } where names.size == judging.size
+
+// All that the sheets say. The contest has every verdict, including those of the repeats.
+pub data Reading { contest: Contest, repeats: List<Repeat> }
 
 // The finalists, numbered in the order that they were met. A closed roster is the organizers' own
 // list, which a verdict can't change.
@@ -250,13 +252,13 @@ fn without_sheet_marks(text: Str) -> Text {
 
 // Reads CSV that has the columns winner and loser. Any other columns are ignored. It may be several
 // sheets joined end to end, each with its own header.
-pub fn parse_contest(text: Str, take roster: Roster = Roster.open()) -> Contest {
+pub fn parse_verdicts(text: Str, take roster: Roster = Roster.open()) -> Reading {
   unmarked = without_sheet_marks(text)
   (verdicts, sheets) = parse_sheets(unmarked, edit roster) catch csv.ParseError(e) {
     fail BadLine { line: e.line, problem: :bad_csv(e.kind) }
   }
 
-  Contest { ..roster.contest(verdicts), repeats: repeats.find(sheets) }
+  Reading { contest: roster.contest(verdicts), repeats: repeats.find(sheets) }
 }
 
 fn parse_sheets(text: Str, edit roster: Roster) -> (List<Verdict>, List<Sheet>) {

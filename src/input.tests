@@ -1,5 +1,5 @@
 import unicode
-import ./testing/reading { error_in, verdicts_in }
+import ./testing/reading { contest_in, error_in, verdicts_in }
 
 test "every verdict is kept, including repeats and opposites" {
   expect verdicts_in("winner,loser\nC,A\nC,A\nA,C\nB,C")
@@ -7,7 +7,7 @@ test "every verdict is kept, including repeats and opposites" {
 }
 
 test "finalists are numbered by name" {
-  expect parse_contest("winner,loser\nC,b\nb,A\n").names == ["A", "b", "C"]
+  expect contest_in("winner,loser\nC,b\nb,A\n").names == ["A", "b", "C"]
 }
 
 test "columns are found by their headings" {
@@ -21,22 +21,22 @@ test "a spreadsheet's export is read" {
 
 test "case, spacing, composed accents and invisible characters don't make a new project" {
   other = each("le café", " LE \u{a0} CAFÉ ", "le cafe\u{301}", "le caf\u{200b}é")
-  expect parse_contest("winner,loser\nLe Café,B\nB,{other}\n").names.size == 2
+  expect contest_in("winner,loser\nLe Café,B\nB,{other}\n").names.size == 2
 }
 
 test "a missing space or a Turkish capital does make a new project" {
-  expect parse_contest(
+  expect contest_in(
     each("winner,loser\nData Viz,DataViz\n", "winner,loser\nIşık,IŞIK\n")
   ).names.size == 2
 }
 
 test "the spelling that's shown doesn't depend on the entry order" {
   text = each("winner,loser\natlas,B\nAtlas,B\n", "winner,loser\nAtlas,B\natlas,B\n")
-  expect parse_contest(text).names == ["Atlas", "B"]
+  expect contest_in(text).names == ["Atlas", "B"]
 }
 
 test "the spelling that's shown is the first in order, with any quotes that it has" {
-  expect parse_contest("winner,loser\n“Atlas”,Beacon\nAtlas,\"\"\"Beacon\"\"\"\n").names
+  expect contest_in("winner,loser\n“Atlas”,Beacon\nAtlas,\"\"\"Beacon\"\"\"\n").names
     == ["Atlas", `"Beacon"`]
 }
 
@@ -47,12 +47,12 @@ test "a verdict that can't be understood is refused, with its line" {
   expect error_in("judge,winner,loser\nAnn,,\n") == "2: a project's name is blank"
   expect error_in("winner,loser\nA,a\n") == "2: \"A\" is both the winner and the loser"
   expect error_in("winner,loser\nA,\u{1b}[2J\n") == "2: a project's name has a control character"
-  expect parse_contest(each("winner,loser\nA\n", "winner,loser\nA,B,C\n")) fails BadLine {
+  expect contest_in(each("winner,loser\nA\n", "winner,loser\nA,B,C\n")) fails BadLine {
     line: 2,
     problem: :bad_csv(:wrong_cell_count),
   }
 
-  expect parse_contest("winner,loser,Winner\n") fails BadLine {
+  expect contest_in("winner,loser,Winner\n") fails BadLine {
     line: 1,
     problem: :bad_csv(:duplicate_column),
   }
@@ -61,7 +61,7 @@ test "a verdict that can't be understood is refused, with its line" {
 test "sixteen finalists are accepted, and a seventeenth isn't" {
   var text = "winner,loser\n"
   for number in 2..=16 { text.add("P1,P{number}\n") }
-  expect parse_contest(text).names.size == 16
+  expect contest_in(text).names.size == 16
   expect error_in(text + "P1,P17\n") == "17: \"P17\" is one more than the limit of 16 finalists"
 }
 
@@ -73,16 +73,16 @@ test "damaged input is read or refused, with no panic" (position: u16, new_byte:
 }
 
 test "a list of finalists adds those that nobody judged, and sets the spellings" {
-  contest = parse_contest("winner,loser\nA,C\n", parse_roster("\u{feff}c\r\n\r\nB, Inc\r\na"))
+  contest = contest_in("winner,loser\nA,C\n", parse_roster("\u{feff}c\r\n\r\nB, Inc\r\na"))
   expect contest.names == ["a", "B, Inc", "c"]
   expect contest.judging.verdicts == [Verdict { winner: 0, loser: 2 }]
 }
 
 test "with a list of finalists, a misspelled name is refused" {
-  expect parse_contest(
-    "winner,loser\nAtlas,Becon\n",
-    parse_roster("Atlas\nBeacon\n"),
-  ) fails BadLine { line: 2, problem: :not_a_finalist("Becon") }
+  expect contest_in("winner,loser\nAtlas,Becon\n", parse_roster("Atlas\nBeacon\n")) fails BadLine {
+    line: 2,
+    problem: :not_a_finalist("Becon"),
+  }
 }
 
 test "a list of finalists has no repeats, and at most sixteen names" {
@@ -100,7 +100,7 @@ test "a later header takes none of the sixteen places" {
     text.add("P{number},P{number + 1}\n")
   }
 
-  contest = parse_contest(text)
+  contest = contest_in(text)
   expect contest.names.size == 16 and contest.judging.verdicts.size == 15
 }
 
@@ -134,20 +134,20 @@ test "a spreadsheet's later sheet may begin with a quote or a blank line" {
 test "both headings in other columns are refused, however wide the row is" {
   header =
     each("winner,loser", "judge,loser,winner", "winner,judge,loser", "round,judge,winner,loser")
-  expect parse_contest("judge,winner,loser\nAnn,A,B\n{header}\n") fails BadLine {
+  expect contest_in("judge,winner,loser\nAnn,A,B\n{header}\n") fails BadLine {
     line: 3,
     problem: :different_header,
   }
 }
 
 test "sheets that run together on one line are refused" {
-  expect parse_contest("winner,loser\nA,Bwinner,loser\nB,C\n") fails BadLine {
+  expect contest_in("winner,loser\nA,Bwinner,loser\nB,C\n") fails BadLine {
     line: 2,
     problem: :bad_csv(:wrong_cell_count),
   }
 
   // The second sheet is empty, and the third has its columns the other way round.
-  expect parse_contest(
+  expect contest_in(
     "winner,loser,judge\nA,B,Ann\nwinner,loser,judgeloser,winner,judge\nC,B,Cy\n"
   ) fails BadLine { line: 3, problem: :different_header }
 }
@@ -166,7 +166,7 @@ test "a mistake in a later sheet is refused, with its line in the whole input" {
 }
 
 test "every verdict has as many cells as the first header" {
-  expect parse_contest("winner,loser\nA,B\nwinner,loser,judge\nB,C,Bo\n") fails BadLine {
+  expect contest_in("winner,loser\nA,B\nwinner,loser,judge\nB,C,Bo\n") fails BadLine {
     line: 4,
     problem: :bad_csv(:wrong_cell_count),
   }
@@ -188,7 +188,7 @@ test "the header has to be the first row that isn't empty" {
   expect error_in(",\n\nA,B\nwinner,loser\n")
     == "3: expected a header with the columns winner and loser"
   expect error_in(",\n") == "1: expected a header with the columns winner and loser"
-  expect parse_contest(",,\nloser,winner,Loser\n") fails BadLine {
+  expect contest_in(",,\nloser,winner,Loser\n") fails BadLine {
     line: 2,
     problem: :bad_csv(:duplicate_column),
   }
@@ -229,7 +229,7 @@ test "names that look different are different projects" (
 test "a direction mark doesn't make a new project, and isn't shown" {
   expect verdicts_in("winner,loser\n\u{200f}שלום,Atlas\u{200e}\nAtlas,שלום\n")
     == [("שלום", "Atlas"), ("Atlas", "שלום")]
-  expect parse_contest("winner,loser\n", parse_roster("\u{61c} نور\n")).names == ["نور"]
+  expect contest_in("winner,loser\n", parse_roster("\u{61c} نور\n")).names == ["نور"]
 }
 
 // These reorder a whole stretch of text, so they could make one name read as another.
@@ -245,7 +245,7 @@ test "no invisible character makes a new project, and only a control is refused"
     if is_direction_control(char) {
       expect error_in(text) == "2: a project's name has a control character"
     } else {
-      names = parse_contest(text).names
+      names = contest_in(text).names
       expect names.size == 2
       expect not names[1].chars.any(shown => shown.is_unsafe_to_print())
     }
@@ -341,9 +341,9 @@ test "any number of invisible characters never split a project or merge two" (
 ) {
   names = Symbol.all.map(middle => (before + [middle] + after).map(symbol => symbol.text).join(""))
   rows = names.map(name => "{sprinkled(name, additions)},Atlas\n").join("")
-  expect parse_contest("winner,loser\n{rows}").names.size == names.size + 1
+  expect contest_in("winner,loser\n{rows}").names.size == names.size + 1
 
-  listed = parse_contest("winner,loser\n{rows}", parse_roster("Atlas\n{names.join("\n")}"))
+  listed = contest_in("winner,loser\n{rows}", parse_roster("Atlas\n{names.join("\n")}"))
   expect listed.judging.verdicts.map(verdict => listed.names[verdict.winner]) == names
 }
 

@@ -62,23 +62,24 @@ fn read_roster(file: cli.File?) -> input.Roster {
   roster
 }
 
-fn read_contest(options: Options) -> input.Contest {
+fn read_verdicts(options: Options) -> input.Reading {
   roster = read_roster(options.finalists)
   source = read_source(options.verdicts)
-  contest = input.parse_contest(source.text, roster) catch bad { fail source.failure(bad) }
-  if contest.names.is_empty() {
+  reading = input.parse_verdicts(source.text, roster) catch bad { fail source.failure(bad) }
+  if reading.contest.names.is_empty() {
     fail Failure.bad_input("{source.name}: there are no verdicts")
   }
 
-  contest
+  reading
 }
 
 fn warn(file: cli.File?, message: Str) {
   Log.line("prizes: warning: {system.unquoted_line("{source_name(file)}: {message}")}")
 }
 
-fn print_warnings(options: Options, contest: input.Contest) {
-  for repeat in contest.repeats { warn(options.verdicts, repeat.message()) }
+fn print_warnings(options: Options, reading: input.Reading) {
+  input.Reading { contest, repeats } = reading
+  for repeat in repeats { warn(options.verdicts, repeat.message()) }
 
   // Before the judging has begun, there's nothing odd about a finalist that nobody judged.
   if contest.judging.verdicts.is_empty() { return }
@@ -96,19 +97,19 @@ fn run(options: Options) {
   claim if fails { warn never called }
   claim never uses Log except [warn]
 
-  contest = read_contest(options)
-  finalists = contest.names.size
+  reading = read_verdicts(options)
+  finalists = reading.contest.names.size
   prizes = options.prizes else min(default_prizes, finalists)
   if prizes > finalists {
     fail Failure.bad_usage("--prizes is {prizes}, but there are only {finalists} places")
   }
 
   with_advice = options.next or options.top is not none
-  io.write_stdout(report.render(contest, prizes, with_advice, options.top)) catch e {
+  io.write_stdout(report.render(reading.contest, prizes, with_advice, options.top)) catch e {
     fail Failure.write_failed("the report is incomplete: {e}")
   }
 
-  print_warnings(options, contest)
+  print_warnings(options, reading)
 }
 
 fn report_error(exit_code: u8, message: Str) -> u8 {

@@ -1,10 +1,10 @@
 import random
-import ./input
 import ./testing/model { ModelContest }
 import ./testing/model_report { expected_report }
+import ./testing/reading { contest_in }
 
 fn report_of(rows: Str, prize_count: Int) -> Text {
-  render(input.parse_contest("winner,loser\n{rows}"), prize_count)
+  render(contest_in("winner,loser\n{rows}"), prize_count)
 }
 
 test "a cycle below a clear winner" {

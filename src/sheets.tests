@@ -1,10 +1,10 @@
 import random
-import ./input { Contest, parse_contest, parse_roster }
+import ./input { Reading, parse_roster }
 import ./problems { BadLine, Problem }
 import ./repeats { Repeat }
 import ./report
 import ./testing/drawn_sheets { Contender, DrawnSheet, DrawnSheets, Layout, joined, verdicts_of }
-import ./testing/reading { error_in, joined_rows_message, verdicts_in }
+import ./testing/reading { contest_in, error_in, joined_rows_message, verdicts_in }
 
 test "joined sheets have just the verdicts that the judges gave" (
   sheets: DrawnSheets,
@@ -13,7 +13,7 @@ test "joined sheets have just the verdicts that the judges gave" (
   text = joined(sheets, layout)
   given = verdicts_of(sheets)
   expect verdicts_in(text) == given
-  expect Set.of(parse_contest(text).names)
+  expect Set.of(contest_in(text).names)
     == Set.of(given.flat_map(((winner, loser)) => [winner, loser]))
 }
 
@@ -64,17 +64,17 @@ test "a blank row of any width changes nothing but the line numbers, wherever it
   mark = if has_byte_order_mark { "\u{feff}" } else { "" }
   blank_row = "{mark}{cells.map(cell => cell.text).join(",")}{sheet.line_ending()}"
   rows = sheet.rows(layout) + sheet.rows(layout)
-  contest = parse_contest(rows.join(""))
+  reading = input.parse_verdicts(rows.join(""))
   for at in 0..=rows.size {
     text = rows[..at].join("") + blank_row + rows[at..].join("")
-    moved = contest.repeats.map(repeat => {
+    moved = reading.repeats.map(repeat => {
       Repeat {
         line: after_gap(repeat.line, rows[..at]),
         original: after_gap(repeat.original, rows[..at]),
       }
     })
 
-    expect parse_contest(text) == Contest { ..contest, repeats: moved }
+    expect input.parse_verdicts(text) == Reading { ..reading, repeats: moved }
     expect error_in(text + "x\n").starts_with("{text.count("\n") + 1}: ")
   }
 }
@@ -94,7 +94,7 @@ fn names_in(text: Str, list: Str? = none) -> List<Text>? {
     input.Roster.open()
   }
 
-  contest = parse_contest(text, roster) catch _ { return none }
+  contest = contest_in(text, roster) catch _ { return none }
   contest.names
 }
 
@@ -115,7 +115,7 @@ test "the list of finalists skips just the lines that are blank rows among the v
 
 fn report_on_contenders(text: Str) -> Text {
   roster = parse_roster(Contender.all.map(contender => contender.title).join("\n"))
-  report.render(parse_contest(text, roster), 3)
+  report.render(contest_in(text, roster), 3)
 }
 
 test "sheets joined in any order give the report of one sheet" (
@@ -139,7 +139,7 @@ test "a sheet with other columns is refused at its header" (
   if odd_layout == layout { return }
   above = joined(earlier, layout)
   header_line = above.count("\n") + odd.top_rows.lines.size + 1
-  _ = parse_contest(above + odd.csv(odd_layout)) catch BadLine { line, problem } {
+  _ = contest_in(above + odd.csv(odd_layout)) catch BadLine { line, problem } {
     expect line == header_line
     expect problem.message().starts_with("this header differs from the first")
     return
@@ -215,7 +215,7 @@ test "a sheet with ditto marks is refused, wherever they are" {
       lines.push(layout.row(cells[0], cells[1], cells[2]))
     }
 
-    expect parse_contest(lines.join(ending) + ending) fails BadLine { .. }
+    expect contest_in(lines.join(ending) + ending) fails BadLine { .. }
   }
 }
 
@@ -388,8 +388,8 @@ test "straight or curly quotes change only the spelling that's shown" (titles: T
 
   listed = finalists.map(title => type_out(title, edit rng))
   (contest, shown) = each(
-    (parse_contest(text), mentions.filter_map(spellings => spellings.sorted().first())),
-    (parse_contest(text, parse_roster(listed.reversed().join("\n"))), listed),
+    (contest_in(text), mentions.filter_map(spellings => spellings.sorted().first())),
+    (contest_in(text, parse_roster(listed.reversed().join("\n"))), listed),
   )
   expect contest.names == shown
   expect contest.judging.verdicts.map(verdict => (Int(verdict.winner), Int(verdict.loser))) == given
@@ -400,7 +400,7 @@ test "a name that's typed two ways can't be listed twice or beat itself" (title:
   one = type_out(title, edit rng)
   other = type_out(title, edit rng)
   expect parse_roster("{one}\n{other}\n") fails BadLine { line: 2, problem: :listed_twice(_) }
-  expect parse_contest("winner,loser\n{exported(one)},{exported(other)}\n") fails BadLine {
+  expect contest_in("winner,loser\n{exported(one)},{exported(other)}\n") fails BadLine {
     line: 2,
     problem: :beats_itself(_),
   }
@@ -444,11 +444,11 @@ test "double quotes around a name change no verdict, and no finalist's place in 
   text = "winner,loser\n{lines.join("")}"
   (contest, finalists) = if list_wrappings is some(wrappings) {
     list = Quotable.all.map(name => wrapped(name.text, wrappings)).reversed().join("\n")
-    (parse_contest(text, parse_roster(list)), copy Quotable.all[..])
+    (contest_in(text, parse_roster(list)), copy Quotable.all[..])
   } else {
     mentioned =
       Quotable.all.filter(name => rows.any(row => row.0.name == name or row.1.name == name))
-    (parse_contest(text), mentioned)
+    (contest_in(text), mentioned)
   }
 
   expect contest.names.size == finalists.size

@@ -1,9 +1,13 @@
 // Reads a text as the command does, and gives the outcome in a form that's easy to compare.
-import /src/input { parse_contest }
+import /src/input { Contest, Roster }
+
+pub fn contest_in(text: Str, take roster: Roster = Roster.open()) -> Contest {
+  input.parse_verdicts(text, roster).contest
+}
 
 // Returns each verdict's winner and loser, by name.
 pub fn verdicts_in(text: Str) -> List<(Text, Text)> {
-  contest = parse_contest(text)
+  contest = contest_in(text)
   contest.judging.verdicts.map(verdict => {
     (contest.names[verdict.winner], contest.names[verdict.loser])
   })
@@ -11,7 +15,7 @@ pub fn verdicts_in(text: Str) -> List<(Text, Text)> {
 
 // Returns the line and the message, as in "4: a project's name is blank".
 pub fn error_in(text: Str) -> Text {
-  _ = parse_contest(text) catch e { return "{e.line}: {e.problem.message()}" }
+  _ = contest_in(text) catch e { return "{e.line}: {e.problem.message()}" }
   "no error"
 }
 
