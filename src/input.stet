@@ -1,28 +1,13 @@
-// Reads the verdicts and the list of finalists, and gives each finalist a number.
-part proofs/input
-
+// Reads the verdicts and the list of finalists.
 import csv
-import ./judging { Judging, Verdict }
-import ./names { Name, heading_key, parse_name }
+import ./judging { Verdict }
+import ./names { heading_key, parse_name }
 import ./problems { BadLine, Problem }
 import ./repeats { Repeat, Sheet }
-import ./subsets { Project, max_finalists }
-
-// The finalists' names, by number, and the verdicts on them.
-pub data Contest { names: List<Text>, judging: Judging } where names.size == judging.size
+import ./roster { Contest, Roster }
 
 // All that the sheets say. The contest has every verdict, including those of the repeats.
 pub data Reading { contest: Contest, repeats: List<Repeat> }
-
-// The finalists, numbered in the order that they were met. A closed roster is the organizers' own
-// list, which a verdict can't change.
-pub type Roster { finalists: List<Name>, is_closed: Bool }
-  claim @finalists.size <= max_finalists and @finalists.all_distinct(name => name.key)
-
-// Returns a roster that takes its finalists from the verdicts.
-pub fn Roster.open() -> Roster { Roster { finalists: [], is_closed: false } }
-
-pub fn Roster.is_empty(self) -> Bool { @finalists.is_empty() }
 
 // The list isn't CSV, but a spreadsheet writes its empty rows as if it were.
 fn is_empty_line(line: Str) -> Bool {
@@ -33,105 +18,13 @@ fn is_empty_line(line: Str) -> Bool {
 
 // Reads a list with one name on each line.
 pub fn parse_roster(text: Str) -> Roster {
-  var roster = Roster { finalists: [], is_closed: true }
+  var roster = Roster.closed()
   for index, line in text.lines() {
     if is_empty_line(line) { continue }
     _ = roster.add(parse_name(line)) catch problem { fail BadLine { line: index + 1, problem } }
   }
 
   roster
-}
-
-spec fn Roster.key_of(self, project: Int) -> Text? { @finalists.get(project)?.key }
-
-// True if `project` is the finalist whose name is in `cell`.
-spec fn Roster.is_named(self, project: Int, cell: Str) -> Bool {
-  parse_name(cell) returns name and @key_of(project) == name.key
-}
-
-// Nobody who was in `earlier` has left or has another number.
-spec fn Roster.extends(self, earlier: Roster) -> Bool {
-  earlier.finalists.size <= @finalists.size
-    and every project, name in earlier.finalists { @finalists[project].key == name.key }
-}
-
-fn Roster.find(self, name: Name) -> Project? {
-  try @finalists.find_where(known => known.key == name.key)
-}
-
-fn Roster.add(edit self, name: Name) -> Project {
-  if @find(name) is not none { fail Problem.listed_twice(name.spelling) }
-  if @finalists.size == max_finalists { fail Problem.too_many_finalists(name.spelling) }
-  @finalists.push(name)
-  @finalists.size - 1
-}
-
-// Returns the number of a project that a verdict names.
-fn Roster.enter(edit self, name: Name) -> Project {
-  claim if succeeds { @key_of(result) == name.key }
-  claim @extends(old self)
-
-  if @is_closed {
-    return @find(name) else fail Problem.not_a_finalist(name.spelling)
-  }
-
-  project = @find(name) else return @add(name)
-
-  // Keeping the first spelling would make the report depend on the entry order.
-  edit known = @finalists[project]
-  if name.spelling < known.spelling { known.spelling = name.spelling }
-  project
-}
-
-fn Roster.parse_verdict(edit self, winner_cell: Str, loser_cell: Str) -> Verdict {
-  claim if succeeds {
-    @is_named(result.winner, winner_cell) and @is_named(result.loser, loser_cell)
-  }
-
-  claim if succeeds { result.winner != result.loser }
-  claim @extends(old self)
-
-  winner = parse_name(winner_cell)
-  loser = parse_name(loser_cell)
-  if winner.key == loser.key { fail Problem.beats_itself(winner.spelling) }
-  Verdict { winner: @enter(winner), loser: @enter(loser) }
-}
-
-// Renumbers the finalists by name, so that the entry order doesn't show in the report.
-fn Roster.contest(self, verdicts: [Verdict]) -> Contest {
-  proved require every verdict in verdicts {
-    verdict.winner < @finalists.size and verdict.loser < @finalists.size
-  }
-
-  claim never panics
-
-  // Each finalist is listed once, and each verdict is still between the same two names.
-  claim is_permutation(result.names, @finalists.map(name => name.spelling))
-  claim result.judging.verdicts.size == verdicts.size
-    and every at, verdict in result.judging.verdicts {
-      result.names.get(verdict.winner) == @finalists[verdicts[at].winner].spelling
-        and result.names.get(verdict.loser) == @finalists[verdicts[at].loser].spelling
-    }
-
-  sorted = @finalists.sorted_by(name => name.key[..])
-  numbers = @finalists.map(name => @finalists.count(other => other.key < name.key))
-
-  // No two keys are equal, so the count of smaller ones is a name's position after sorting.
-  prove is_ascending(sorted)
-  prove every project, number in numbers {
-    0 <= number < sorted.size and sorted[number] == @finalists[project]
-  } by {
-    number_is_position(@finalists, sorted, @finalists[project])
-  }
-
-  renumbered = verdicts.map(verdict => {
-    Verdict { winner: numbers[verdict.winner], loser: numbers[verdict.loser] }
-  })
-
-  Contest {
-    names: sorted.map(name => name.spelling),
-    judging: Judging(@finalists.size, renumbered),
-  }
 }
 
 fn is_heading(cell: Str, heading: Str) -> Bool {
@@ -194,23 +87,23 @@ fn Columns.may_be_joined_rows(self, row: [Text]) -> Bool {
 }
 
 // Returns none for a header or an empty row.
-fn Roster.parse_row(edit self, row: [Text], columns: Columns) -> Verdict? {
+fn parse_row(row: [Text], columns: Columns, edit roster: Roster) -> Verdict? {
   claim if succeeds {
     (result is none) == (has_both_headings(row) or is_empty_row(row))
   }
 
   // An empty row adds no finalist, and stops the run only if it may be several rows.
   claim if is_empty_row(row) {
-    fails == columns.may_be_joined_rows(row) and identical(self, old self)
+    fails == columns.may_be_joined_rows(row) and identical(roster, old roster)
   }
 
   claim if succeeds and result is some(verdict) {
     row.size == columns.count
-      and @is_named(verdict.winner, row[columns.winner])
-      and @is_named(verdict.loser, row[columns.loser])
+      and roster.is_named(verdict.winner, row[columns.winner])
+      and roster.is_named(verdict.loser, row[columns.loser])
   }
 
-  claim @extends(old self)
+  claim roster.extends(old roster)
 
   if columns.may_be_joined_rows(row) { fail Problem.joined_rows }
   if is_empty_row(row) { return none }
@@ -220,7 +113,7 @@ fn Roster.parse_row(edit self, row: [Text], columns: Columns) -> Verdict? {
   }
 
   if row.size != columns.count { fail Problem.bad_csv(:wrong_cell_count) }
-  @parse_verdict(row[columns.winner], row[columns.loser])
+  roster.parse_verdict(row[columns.winner], row[columns.loser])
 }
 
 const byte_order_mark = "\u{feff}"
@@ -274,7 +167,7 @@ fn parse_sheets(text: Str, edit roster: Roster) -> (List<Verdict>, List<Sheet>) 
   // begins at the top, and skips the first header like any other.
   var reader = csv.reader(text, ','), verdicts = List<Verdict>(), sheets = List<Sheet>()
   while reader.next() {
-    parsed = roster.parse_row(reader.row, columns) catch problem {
+    parsed = parse_row(reader.row, columns, edit roster) catch problem {
       fail BadLine { line: reader.line, problem }
     }
 

@@ -6,6 +6,7 @@ import system
 import ./input
 import ./problems { BadLine }
 import ./report
+import ./roster { Roster }
 import ./subsets { max_finalists }
 
 const default_prizes = 3
@@ -51,8 +52,8 @@ fn Source.failure(self, bad: BadLine) -> Failure {
   :bad_input("{@name}: line {bad.line}: {bad.problem.message()}")
 }
 
-fn read_roster(file: cli.File?) -> input.Roster {
-  if file is none { return input.Roster.open() }
+fn read_roster(file: cli.File?) -> Roster {
+  if file is none { return Roster.open() }
   source = read_source(file)
   roster = input.parse_roster(source.text) catch bad { fail source.failure(bad) }
   if roster.is_empty() {

@@ -1,10 +1,10 @@
 // Puts the results into words for the organizers.
 import unicode
 import ./advice
-import ./input { Contest }
 import ./judging { Verdict }
 import ./prizes { Pair }
 import ./rankings { Counts, Placing, Summary }
+import ./roster { Contest }
 
 // `top` shortens the advice's list of comparisons.
 pub fn render(

@@ -3,6 +3,7 @@ import ./input { Reading, parse_roster }
 import ./problems { BadLine, Problem }
 import ./repeats { Repeat }
 import ./report
+import ./roster { Roster }
 import ./testing/drawn_sheets { Contender, DrawnSheet, DrawnSheets, Layout, joined, verdicts_of }
 import ./testing/reading { contest_in, error_in, joined_rows_message, verdicts_in }
 
@@ -91,7 +92,7 @@ fn names_in(text: Str, list: Str? = none) -> List<Text>? {
   roster = if list is some(lines) {
     parse_roster(lines) catch _ { return none }
   } else {
-    input.Roster.open()
+    Roster.open()
   }
 
   contest = contest_in(text, roster) catch _ { return none }

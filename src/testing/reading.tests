@@ -1,5 +1,6 @@
 // Reads a text as the command does, and gives the outcome in a form that's easy to compare.
-import /src/input { Contest, Roster }
+import /src/input
+import /src/roster { Contest, Roster }
 
 pub fn contest_in(text: Str, take roster: Roster = Roster.open()) -> Contest {
   input.parse_verdicts(text, roster).contest

@@ -1,5 +1,5 @@
 // Shows that a finalist's number is where its name is after sorting.
-part of input
+part of roster
 
 spec fn is_ascending(names: [Name]) -> Bool {
   every later in 0..names.size {
