@@ -9,18 +9,18 @@ import ./roster { Contest, Roster }
 // All that the sheets say. The contest has every verdict, including those of the repeats.
 pub data Reading { contest: Contest, repeats: List<Repeat> }
 
-// The list isn't CSV, but a spreadsheet writes its empty rows as if it were.
-fn is_empty_line(line: Str) -> Bool {
+// The list isn't CSV, but a spreadsheet writes its blank rows as if it were.
+fn is_blank_line(line: Str) -> Bool {
   if line.is_blank() { return true }
   rows = csv.rows(without_sheet_marks(line), ',') catch _ { return false }  // It's a name.
-  rows.all(row => is_empty_row(row))
+  rows.all(row => is_blank_row(row))
 }
 
 // Reads a list with one name on each line.
 pub fn parse_roster(text: Str) -> Roster {
   var roster = Roster.closed()
   for index, line in text.lines() {
-    if is_empty_line(line) { continue }
+    if is_blank_line(line) { continue }
     _ = roster.add(parse_name(line)) catch problem { fail BadLine { line: index + 1, problem } }
   }
 
@@ -40,8 +40,8 @@ fn has_both_headings(row: [Text]) -> Bool {
   row.any(cell => is_heading(cell, "winner")) and row.any(cell => is_heading(cell, "loser"))
 }
 
-// A spreadsheet writes an empty row as a line of commas.
-fn is_empty_row(row: [Text]) -> Bool { row.all(cell => cell.is_blank()) }
+// A spreadsheet writes a blank row as a line of commas.
+fn is_blank_row(row: [Text]) -> Bool { row.all(cell => cell.is_blank()) }
 
 // The columns of the first header, which every sheet has to share.
 type Columns { winner: Size, loser: Size, count: Size } where winner < count and loser < count
@@ -57,12 +57,13 @@ fn parse_header(row: [Text]) -> Columns {
   Columns { winner, loser, count: row.size }
 }
 
-// The first sheet may begin with empty rows, as a later one may.
-fn read_columns(text: Str) -> Columns {
+// Returns its line and its columns. The first sheet may begin with blank rows, as a later one may.
+fn find_first_header(text: Str) -> (Int, Columns) {
   var reader = csv.reader(text, ',')
   while reader.next() {
-    if is_empty_row(reader.row) { continue }
-    return parse_header(reader.row) catch problem { fail BadLine { line: reader.line, problem } }
+    if is_blank_row(reader.row) { continue }
+    columns = parse_header(reader.row) catch problem { fail BadLine { line: reader.line, problem } }
+    return (reader.line, columns)
   }
 
   fail BadLine { line: 1, problem: :missing_header }
@@ -86,18 +87,20 @@ fn Columns.may_be_joined_rows(self, row: [Text]) -> Bool {
   row.join(",").lines().count(line => line.count(",") >= @count - 1) >= 2
 }
 
-// Returns none for a header or an empty row.
-fn parse_row(row: [Text], columns: Columns, edit roster: Roster) -> Verdict? {
+type Row = blank | header | verdict(Verdict)
+
+fn parse_row(row: [Text], columns: Columns, edit roster: Roster) -> Row {
   claim if succeeds {
-    (result is none) == (has_both_headings(row) or is_empty_row(row))
+    (result is :blank) == is_blank_row(row)
+      and (result is :verdict(_)) == not (has_both_headings(row) or is_blank_row(row))
   }
 
-  // An empty row adds no finalist, and stops the run only if it may be several rows.
-  claim if is_empty_row(row) {
+  // A blank row adds no finalist, and stops the run only if it may be several rows.
+  claim if is_blank_row(row) {
     fails == columns.may_be_joined_rows(row) and identical(roster, old roster)
   }
 
-  claim if succeeds and result is some(verdict) {
+  claim if succeeds and result is :verdict(verdict) {
     row.size == columns.count
       and roster.is_named(verdict.winner, row[columns.winner])
       and roster.is_named(verdict.loser, row[columns.loser])
@@ -106,14 +109,14 @@ fn parse_row(row: [Text], columns: Columns, edit roster: Roster) -> Verdict? {
   claim roster.extends(old roster)
 
   if columns.may_be_joined_rows(row) { fail Problem.joined_rows }
-  if is_empty_row(row) { return none }
+  if is_blank_row(row) { return :blank }
   if has_both_headings(row) {
     if not columns.agree_with(row) { fail Problem.different_header }
-    return none
+    return :header
   }
 
   if row.size != columns.count { fail Problem.bad_csv(:wrong_cell_count) }
-  roster.parse_verdict(row[columns.winner], row[columns.loser])
+  :verdict(roster.parse_verdict(row[columns.winner], row[columns.loser]))
 }
 
 const byte_order_mark = "\u{feff}"
@@ -125,7 +128,7 @@ fn can_start_sheet(text: Str) -> Bool {
 
   var reader = csv.reader(text, ',')
   has_row = reader.next() catch _ { false }  // Malformed CSV is reported when the rows are read.
-  has_row and (has_both_headings(reader.row) or is_empty_row(reader.row))
+  has_row and (has_both_headings(reader.row) or is_blank_row(reader.row))
 }
 
 // Removes the byte order mark from the start of each sheet. The CSV reader only skips one at the
@@ -161,24 +164,29 @@ fn parse_sheets(text: Str, edit roster: Roster) -> (List<Verdict>, List<Sheet>) 
     }
   }
 
-  columns = read_columns(text)
+  (first_line, columns) = find_first_header(text)
+  var verdicts = List<Verdict>(), sheets = List<Sheet>(), sheet = Sheet { line: first_line }
 
   // A named reader would refuse a header of another width before it could be recognized. This one
-  // begins at the top, and skips the first header like any other.
-  var reader = csv.reader(text, ','), verdicts = List<Verdict>(), sheets = List<Sheet>()
+  // begins at the top, so that the first header and the rows above it are checked like any others.
+  var reader = csv.reader(text, ',')
   while reader.next() {
-    parsed = parse_row(reader.row, columns, edit roster) catch problem {
+    row = parse_row(reader.row, columns, edit roster) catch problem {
       fail BadLine { line: reader.line, problem }
     }
 
-    if parsed is some(verdict) {
-      verdicts.push(verdict)
-      edit sheet = sheets.last() else panic("the first row that isn't empty is a header")
-      sheet.add(reader.row)
-    } else if not is_empty_row(reader.row) {
-      sheets.push(Sheet { line: reader.line })
+    match row {
+      :blank => {}
+      :header => if reader.line > first_line {
+        sheets.push(replace(edit sheet, Sheet { line: reader.line }))
+      }
+      :verdict(verdict) => {
+        verdicts.push(verdict)
+        sheet.add(reader.row)
+      }
     }
   }
 
+  sheets.push(sheet)
   (verdicts, sheets)
 }
