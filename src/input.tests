@@ -1,4 +1,6 @@
 import unicode
+import ./judging { Verdict }
+import ./rows { Columns, is_heading, parse_header }
 import ./testing/reading { contest_in, error_in, verdicts_in }
 
 test "every verdict is kept, including repeats and opposites" {
