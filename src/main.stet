@@ -32,6 +32,10 @@ Options is cli.Cli {
   top as "-t --top N"
 }
 
+fn Options.extent(self) -> report.Extent {
+  if @next or @top is not none { :with_advice(@top) } else { :report_only }
+}
+
 // The ways that a run can fail. Each one holds the message for the user.
 type Failure = bad_input(Text) | bad_usage(Text) | write_failed(Text)
 
@@ -105,8 +109,7 @@ fn run(options: Options) {
     fail Failure.bad_usage("--prizes is {prizes}, but there are only {finalists} places")
   }
 
-  with_advice = options.next or options.top is not none
-  io.write_stdout(report.render(reading.contest, prizes, with_advice, options.top)) catch e {
+  io.write_stdout(report.render(reading.contest, prizes, options.extent())) catch e {
     fail Failure.write_failed("the report is incomplete: {e}")
   }
 

@@ -6,13 +6,10 @@ import ./prizes { Pair }
 import ./rankings { Counts, Placing, Summary }
 import ./roster { Contest }
 
-// `top` shortens the advice's list of comparisons.
-pub fn render(
-  contest: Contest,
-  prize_count: Int,
-  with_advice: Bool = false,
-  top: Int? = none,
-) -> Text {
+// How much to say. If there's a `top`, it shortens the advice's list of comparisons.
+pub type Extent = report_only | with_advice(top: Int?)
+
+pub fn render(contest: Contest, prize_count: Int, extent: Extent = :report_only) -> Text {
   require 1 <= prize_count <= contest.names.size
 
   summary = rankings.summarize(contest.judging)
@@ -23,7 +20,7 @@ pub fn render(
     pair_list(contest.names, summary),
   ]
 
-  if with_advice {
+  if extent is :with_advice(top) {
     placings = rankings.placings(contest.judging, prize_count)
     stakes = rankings.count_stakes(contest.judging, prize_count)
     sections.push(comparison_list(contest.names, summary, stakes, placings, top))
