@@ -11,7 +11,7 @@ type OpposedSize = Int where 2 <= it <= 8
 fn expect_advice_comes_true(size: Int, verdicts: model.Verdicts, prize_count: Int) {
   judging = judging_of(size, verdicts)
   summary = rankings.summarize(judging)
-  placings = rankings.placings(judging, prize_count)
+  placings_by_place = rankings.placings_by_place(judging, prize_count)
   listed = comparisons(rankings.count_stakes(judging, prize_count), size)
   is_open = List.filled_by(prize_count, place => decide(summary, place) == :open)
   expect listed.is_empty() == not is_open.has(true)
@@ -19,8 +19,8 @@ fn expect_advice_comes_true(size: Int, verdicts: model.Verdicts, prize_count: In
     Pair { first, second } = comparison.pair
     for (winner, loser) in [(first, second), (second, first)] {
       later = summary_of(size, verdicts + [(Int(winner), Int(loser))])
-      for place, row in placings {
-        expect settled_by(summary, row, place, Verdict { winner, loser })
+      for place, placings in placings_by_place {
+        expect settled_by(summary, placings, place, Verdict { winner, loser })
           == if is_open[place] and decide(later, place) is :settled(holder) { holder } else { none }
       }
     }
@@ -45,9 +45,9 @@ test "a settled prize outlasts fewer verdicts than its margin" (
   verdicts = once + once + once
   further = model.verdicts_among(size, further_draws)
   summary = summary_of(size, verdicts)
-  for place, row in rankings.placings(judging_of(size, verdicts), size) {
+  for place, placings in rankings.placings_by_place(judging_of(size, verdicts), size) {
     :settled(holder) = decide(summary, place) else continue
-    closest = challenge(summary, row, holder) else panic("there are two finalists or more")
+    closest = challenge(summary, placings, holder) else panic("there are two finalists or more")
     allowed = closest.margin - 1
     rival = closest.challengers[0]
     for added in [

@@ -4,7 +4,7 @@ import ./guarantees { settled_means_unanimous }
 import ./judging { Judging, Verdict }
 import ./meaning { all_rankings, best_rankings, contradictions, has_stake, is_above, is_ranking }
 import ./prizes { Pair, decide, is_pair }
-import ./rankings { Counts, count_stakes, is_placing, placings, summarize }
+import ./rankings { Counts, count_stakes, is_placing, placings_by_place, summarize }
 import ./subsets { FinalistCount, Project, everyone, max_finalists }
 
 spec fn any_stake(judging: Judging, prize_count: Int, project: Int, rival: Int) -> Bool {
@@ -234,7 +234,7 @@ proof fn placing_finds_the_holders(
   require 0 <= place < prize_count <= judging.size, project < judging.size
 
   spec fewest = summarize(judging).contradicted
-  spec placing = placings(judging, prize_count)[place][project]
+  spec placing = placings_by_place(judging, prize_count)[place][project]
   claim (placing.contradicted == fewest and placing.orders.allows(win.winner, win.loser))
     == any ranking in all_rankings(everyone(judging.size)) {
       ranking.get(place) == project
@@ -287,8 +287,8 @@ pub proof fn a_win_settles_what_it_says(
   require comparisons(count_stakes(judging, prize_count), judging.size)
     .any(comparison => comparison.pair == pair)
 
-  spec row = placings(judging, prize_count)[place]
-  claim (settled_by(summary, row, place, win) == project)
+  spec placings = placings_by_place(judging, prize_count)[place]
+  claim (settled_by(summary, placings, place, win) == project)
     == (decide(summary, place) == :open and decide(summarize(later), place) == :settled(project))
 
   listed_means_both_have_a_stake(judging, prize_count, pair)
@@ -297,8 +297,8 @@ pub proof fn a_win_settles_what_it_says(
   meaning.best_have_fewest(later.verdicts, later.size, summarize(later).contradicted)
   prove every other in 0..judging.size {
     can_hold(later, place, other)
-      == (row[other].contradicted == summary.contradicted
-        and row[other].orders.allows(win.winner, win.loser))
+      == (placings[other].contradicted == summary.contradicted
+        and placings[other].orders.allows(win.winner, win.loser))
   } by {
     placing_finds_the_holders(judging, prize_count, place, other, win)
   }
@@ -316,7 +316,7 @@ pub proof fn challenge_is_the_closest(
   require 0 <= place < prize_count <= judging.size, holder < judging.size
 
   spec summary = summarize(judging)
-  spec found = challenge(summary, placings(judging, prize_count)[place], holder)
+  spec found = challenge(summary, placings_by_place(judging, prize_count)[place], holder)
   spec upsets = all_rankings(everyone(judging.size)).filter(ranking => ranking.get(place) != holder)
   claim (found is none) == (judging.size == 1)
   claim if found is some(closest) {
@@ -330,26 +330,32 @@ pub proof fn challenge_is_the_closest(
       }
   }
 
-  spec row = placings(judging, prize_count)[place]
+  spec placings = placings_by_place(judging, prize_count)[place]
   meaning.all_are_rankings(everyone(judging.size), max_finalists)
   prove every ranking in upsets {
     ranking.size == judging.size
       and 0 <= ranking[place] < judging.size
-      and contradictions(judging.verdicts, ranking) >= row[ranking[place]].contradicted
+      and contradictions(judging.verdicts, ranking) >= placings[ranking[place]].contradicted
   } by {
     meaning.ranking_size(everyone(judging.size), ranking)
-    prove is_placing(judging.verdicts, judging.size, ranking[place], place, row[ranking[place]])
+    prove is_placing(
+      judging.verdicts,
+      judging.size,
+      ranking[place],
+      place,
+      placings[ranking[place]],
+    )
   }
 
   prove every project in 0..judging.size {
     if project != holder {
       any ranking in upsets {
         ranking.get(place) == project
-          and contradictions(judging.verdicts, ranking) == row[project].contradicted
+          and contradictions(judging.verdicts, ranking) == placings[project].contradicted
       }
     }
   } by {
-    prove is_placing(judging.verdicts, judging.size, project, place, row[project])
+    prove is_placing(judging.verdicts, judging.size, project, place, placings[project])
   }
 }
 
@@ -367,7 +373,7 @@ pub proof fn a_prize_outlasts_fewer_verdicts_than_its_margin(
   require 0 <= place < prize_count <= judging.size, adds(judging, added, later)
   require decide(summary, place) == :settled(holder)
 
-  spec found = challenge(summary, placings(judging, prize_count)[place], holder)
+  spec found = challenge(summary, placings_by_place(judging, prize_count)[place], holder)
   claim if found is some(closest) and added.size < closest.margin {
     decide(summarize(later), place) == :settled(holder)
   }

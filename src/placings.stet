@@ -30,10 +30,10 @@ pub spec fn is_placing(
     }
 }
 
-// `result[k][p]` is for project p in place k.
-pub fn placings(judging: Judging, place_count: FinalistCount) -> List<List<Placing>> {
+// Returns the placings for each of the top places. `result[k][p]` is for project p in place k.
+pub fn placings_by_place(judging: Judging, place_count: FinalistCount) -> List<List<Placing>> {
   require place_count <= judging.size
-  claim result.size == place_count and every row in result { row.size == judging.size }
+  claim result.size == place_count and every placings in result { placings.size == judging.size }
   claim every place in 0..place_count {
     every project in 0..judging.size {
       is_placing(judging.verdicts, judging.size, project, place, result[place][project])

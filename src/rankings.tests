@@ -75,9 +75,9 @@ test "with no verdicts on sixteen, a stake counts each prize and each place belo
 test "the placings match a list of every ranking" (size: SmallSize, draws: List<(u8, u8)>) {
   verdicts = model.verdicts_among(size, draws)
   everything = model.all_rankings(size)
-  for place, row in placings(judging_of(size, verdicts), size) {
-    expect row.size == size
-    for project, placing in row {
+  for place, placings in placings_by_place(judging_of(size, verdicts), size) {
+    expect placings.size == size
+    for project, placing in placings {
       best = model.best_among(everything.filter(ranking => ranking[place] == project), verdicts)
       expect placing.contradicted == model.contradicted(best[0], verdicts)
       for higher in 0..size {
@@ -92,7 +92,7 @@ test "the placings match a list of every ranking" (size: SmallSize, draws: List<
 
 test "moving a project along a chain of sixteen breaks the chain once" {
   chain = List.filled_by(15, project => (project, project + 1))
-  for place, row in placings(judging_of(16, chain), 16) {
-    for project, placing in row { expect placing.contradicted == Int(project != place) }
+  for place, placings in placings_by_place(judging_of(16, chain), 16) {
+    for project, placing in placings { expect placing.contradicted == Int(project != place) }
   }
 }

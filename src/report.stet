@@ -21,10 +21,11 @@ pub fn render(contest: Contest, prize_count: Int, extent: Extent = :report_only)
   ]
 
   if extent is :with_advice(top) {
-    placings = rankings.placings(contest.judging, prize_count)
+    placings_by_place = rankings.placings_by_place(contest.judging, prize_count)
+    outlook = Outlook { names: contest.names, summary, placings_by_place }
     stakes = rankings.count_stakes(contest.judging, prize_count)
-    sections.push(comparison_list(contest.names, summary, stakes, placings, top))
-    if margin_list(contest.names, summary, placings) is some(margins) { sections.push(margins) }
+    sections.push(outlook.comparison_list(stakes, top))
+    if outlook.margin_list() is some(margins) { sections.push(margins) }
   }
 
   sections.join("\n")
@@ -110,18 +111,17 @@ fn pair_list(names: [Text], summary: Summary) -> Text {
   text
 }
 
-// Here and below, `placings` has a row for each prize, with an entry for each finalist.
-fn comparison_list(
+// What each part of the advice is written from.
+type Outlook {
   names: [Text],
   summary: Summary,
-  stakes: Counts,
-  placings: [List<Placing>],
-  top: Int?,
-) -> Text {
-  require placings.size <= names.size == summary.size
-  require placings.all(row => row.size == names.size)
+  placings_by_place: List<List<Placing>>,  // for each place that has a prize
+}
+  claim @placings_by_place.size <= @names.size == @summary.size
+  claim every placings in @placings_by_place { placings.size == @names.size }
 
-  comparisons = advice.comparisons(stakes, summary.size)
+fn Outlook.comparison_list(self, stakes: Counts, top: Int?) -> Text {
+  comparisons = advice.comparisons(stakes, @summary.size)
   if comparisons.is_empty() {
     return "No comparison is needed, since every prize is settled.\n"
   }
@@ -130,11 +130,11 @@ fn comparison_list(
   var text = "Comparisons that bear on an open prize\n"
   for comparison in shortlist.shown {
     Pair { first, second } = comparison.pair
-    first_stake = "{names[first]} ({stakes[first][second].with_commas()})"
-    second_stake = "{names[second]} ({stakes[second][first].with_commas()})"
+    first_stake = "{@names[first]} ({stakes[first][second].with_commas()})"
+    second_stake = "{@names[second]} ({stakes[second][first].with_commas()})"
     text.add("{comparison.rank}. {first_stake} or {second_stake}\n")
-    text.add(win_line(names, summary, placings, Verdict { winner: first, loser: second }))
-    text.add(win_line(names, summary, placings, Verdict { winner: second, loser: first }))
+    text.add(@win_line(Verdict { winner: first, loser: second }))
+    text.add(@win_line(Verdict { winner: second, loser: first }))
   }
 
   if shortlist.left_out > 0 { text.add("Comparisons not shown: {shortlist.left_out}\n") }
@@ -142,38 +142,34 @@ fn comparison_list(
 }
 
 // Returns no text if the win would settle nothing.
-fn win_line(names: [Text], summary: Summary, placings: [List<Placing>], win: Verdict) -> Text {
-  require placings.size <= names.size == summary.size, win.winner < names.size
-  require placings.all(row => row.size == names.size)
+fn Outlook.win_line(self, win: Verdict) -> Text {
+  require win.winner < @names.size
 
   var awards = List<Text>()
-  for place, row in placings {
-    if advice.settled_by(summary, row, place, win) is some(holder) {
-      awards.push("{ordinal(place)} for {names[holder]}")
+  for place, placings in @placings_by_place {
+    if advice.settled_by(@summary, placings, place, win) is some(holder) {
+      awards.push("{ordinal(place)} for {@names[holder]}")
     }
   }
 
   if awards.is_empty() { return "" }
-  "    A win for {names[win.winner]} settles {awards.join(", ")}\n"
+  "    A win for {@names[win.winner]} settles {awards.join(", ")}\n"
 }
 
 // Returns none if no prize is settled.
-fn margin_list(names: [Text], summary: Summary, placings: [List<Placing>]) -> Text? {
-  require placings.size <= names.size == summary.size
-  require placings.all(row => row.size == names.size)
-
+fn Outlook.margin_list(self) -> Text? {
   var lines = ""
-  for place, row in placings {
-    :settled(holder) = prizes.decide(summary, place) else continue
-    safety = match advice.challenge(summary, row, holder) {
+  for place, placings in @placings_by_place {
+    :settled(holder) = prizes.decide(@summary, place) else continue
+    safety = match advice.challenge(@summary, placings, holder) {
       some(challenge) => {
-        challengers = challenge.challengers.map(project => names[project]).join(" or ")
+        challengers = challenge.challengers.map(project => @names[project]).join(" or ")
         "margin {challenge.margin.with_commas()}, challenged by {challengers}"
       }
       none => "unopposed"
     }
 
-    lines.add("{ordinal(place)}: {names[holder]}, {safety}\n")
+    lines.add("{ordinal(place)}: {@names[holder]}, {safety}\n")
   }
 
   if lines.is_empty() { none } else { "Margins of the settled prizes\n" + lines }
