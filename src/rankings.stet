@@ -27,6 +27,16 @@ pub data Summary {
 // The best rankings of one subset, going only by the verdicts between its members.
 data Best { contradicted: Int, rankings: Int }
 
+// What the count adds up. It's a Summary, except that a project is counted only in the best
+// rankings that have it in one of the top places.
+data Tally {
+  size: FinalistCount,
+  contradicted: Size,
+  rankings: Int,
+  places: Counts,  // `places[p][k]` is 0 unless k is a top place
+  stakes: Counts,  // `stakes[p][q]` of them have p in a top place, and somewhere above q
+}
+
 pub fn summarize(judging: Judging) -> Summary {
   claim never panics
   claim terminates
@@ -66,7 +76,9 @@ pub fn summarize(judging: Judging) -> Summary {
     meaning.places_add_up(winners, judging.size, project, result.places[project][..judging.size])
   }
 
-  count_top_places(judging, judging.size)
+  // When every place is a top place, a stake is just a matter of who is above whom.
+  Tally { size, contradicted, rankings, places, stakes } = count_top_places(judging, judging.size)
+  Summary { size, contradicted, rankings, places, above: stakes }
 }
 
 // `result[p][q]` is p's stake against q: how many best rankings give p a prize, and have it
@@ -84,11 +96,11 @@ pub fn count_stakes(judging: Judging, prize_count: FinalistCount) -> Counts {
     stake_is_counted(judging.verdicts, judging.size, fewest, prize_count, project, rival)
   }
 
-  count_top_places(judging, prize_count).above
+  count_top_places(judging, prize_count).stakes
 }
 
-// Sums up the best rankings, but counts for a project only those that have it in the top places.
-fn count_top_places(judging: Judging, place_count: FinalistCount) -> Summary {
+// Tallies the best rankings, where the first `place_count` places are the top ones.
+fn count_top_places(judging: Judging, place_count: FinalistCount) -> Tally {
   spec everything = all_rankings(everyone(judging.size))
   spec skipped = judging.size - place_count
   claim never panics
@@ -105,12 +117,12 @@ fn count_top_places(judging: Judging, place_count: FinalistCount) -> Summary {
   openings = openings_by_subset(judging, best)
   proof best_fits(judging.verdicts, best, everyone(judging.size))
   overall = best[everyone(judging.size)]
-  var summary = Summary {
+  var tally = Tally {
     size: judging.size,
     contradicted: overall.contradicted,
     rankings: overall.rankings,
     places: [[0; max_finalists]; max_finalists],
-    above: [[0; max_finalists]; max_finalists],
+    stakes: [[0; max_finalists]; max_finalists],
   }
 
   // Any opening that leaves a subset, one of its leaders and any best ranking of the rest make up
@@ -118,14 +130,14 @@ fn count_top_places(judging: Judging, place_count: FinalistCount) -> Summary {
   for subset in 0..best.size {
     invariant every topic: Topic {
       spec question = Question { topic, skipped }
-      recorded(summary, topic) == total(judging.verdicts, best, openings[..subset], 0, question)
+      recorded(tally, topic) == total(judging.verdicts, best, openings[..subset], 0, question)
     }
 
     is_top_place = judging.size - size_of(subset) < place_count
     for leader in 0..max_finalists {
       invariant every topic: Topic {
         spec question = Question { topic, skipped }
-        recorded(summary, topic)
+        recorded(tally, topic)
           == total(judging.verdicts, best, openings[..subset], 0, question)
             + openings[subset] * decided(judging.verdicts, best, subset, leader, question)
       }
@@ -135,15 +147,15 @@ fn count_top_places(judging: Judging, place_count: FinalistCount) -> Summary {
       proof share_fits(judging.verdicts, best, openings, subset, leader)
       proof subsets.fits_within(subset, judging.size)
       rankings = openings[subset] * best[without(subset, leader)].rankings
-      summary.record(subset, leader, rankings)
+      tally.record(subset, leader, rankings)
     }
   }
 
-  summary
+  tally
 }
 
 // Adds some rankings that end with `subset`, and have `leader` at the top of it.
-fn Summary.record(edit self, subset: Subset, leader: Project, rankings: Int) {
+fn Tally.record(edit self, subset: Subset, leader: Project, rankings: Int) {
   proved require has(subset, leader) and size_of(subset) <= @size
   proved require 0 <= rankings <= most_rankings
   proved require every topic: Topic { recorded(self, topic) <= most_rankings }
@@ -156,7 +168,7 @@ fn Summary.record(edit self, subset: Subset, leader: Project, rankings: Int) {
   prove @places[leader][@size - size_of(subset)]
     == recorded(self, :has_place(leader, size_of(subset)))
   prove every lower in 0..max_finalists {
-    @above[leader][lower] == recorded(self, :puts_above(leader, lower))
+    @stakes[leader][lower] == recorded(self, :puts_above(leader, lower))
   }
 
   @places[leader][@size - size_of(subset)] += rankings
@@ -164,13 +176,13 @@ fn Summary.record(edit self, subset: Subset, leader: Project, rankings: Int) {
   for other in 0..max_finalists {
     invariant every higher in 0..max_finalists {
       every lower in 0..max_finalists {
-        @above[higher][lower]
-          == (old @above)[higher][lower]
+        @stakes[higher][lower]
+          == (old @stakes)[higher][lower]
             + if higher == leader and lower < other and has(rest, lower) { rankings } else { 0 }
       }
     }
 
-    if has(rest, other) { @above[leader][other] += rankings }
+    if has(rest, other) { @stakes[leader][other] += rankings }
   }
 }
 

@@ -145,7 +145,7 @@ proof fn openings_fit(verdicts: [Verdict], best: [Best], openings: [Int], subset
   }
 }
 
-// What `summarize` has added up, when it reaches `leader`, is part of a count that fits.
+// What `count_top_places` has added up, when it reaches `leader`, is part of a count that fits.
 proof fn partial_sums_fit(
   verdicts: [Verdict],
   best: [Best],

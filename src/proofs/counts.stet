@@ -1,4 +1,4 @@
-// Shows that `summarize` counts the places and the pairs exactly.
+// Shows that `count_top_places` counts the places and the stakes exactly.
 //
 // Each count answers a question about the best rankings. Read a ranking from the top: if the answer
 // is yes, exactly one step decides that. So a subset's count is what its own leaders decide, plus
@@ -35,13 +35,13 @@ spec fn is_about(subset: Subset, leader: Project, topic: Topic) -> Bool {
   }
 }
 
-spec fn recorded(summary: Summary, topic: Topic) -> Int {
+spec fn recorded(tally: Tally, topic: Topic) -> Int {
   match topic {
     :has_place(project, from_bottom) => {
-      place = summary.size - from_bottom
-      if 0 <= place < max_finalists { summary.places[project][place] } else { 0 }
+      place = tally.size - from_bottom
+      if 0 <= place < max_finalists { tally.places[project][place] } else { 0 }
     }
-    :puts_above(higher, lower) => summary.above[higher][lower]
+    :puts_above(higher, lower) => tally.stakes[higher][lower]
   }
 }
 
