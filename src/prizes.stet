@@ -1,4 +1,4 @@
-// Decides which prizes are settled, and which comparison would be worth making next.
+// Decides which prizes are settled, and which pairs the best rankings divide on most evenly.
 import ./rankings { Summary }
 import ./subsets { FinalistCount, Project }
 

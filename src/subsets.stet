@@ -9,7 +9,7 @@ pub type Subset = Int where 0 <= it < 1 << max_finalists
 
 // Returns the subset that has the first `size` projects.
 pub fn everyone(size: FinalistCount) -> Subset {
-  claim every project in 0..16 { has(result, project) == (project < size) }
+  claim every project in 0..max_finalists { has(result, project) == (project < size) }
   claim size_of(result) == size
 
   (1 << size) - 1
@@ -25,7 +25,7 @@ pub fn projects(size: FinalistCount) -> List<Project> {
 pub fn has(subset: Subset, project: Project) -> Bool { (subset >> project) & 1 == 1 }
 
 pub fn without(subset: Subset, project: Project) -> Subset {
-  claim every other in 0..16 {
+  claim every other in 0..max_finalists {
     has(result, other) == (has(subset, other) and other != project)
   }
 
@@ -36,7 +36,7 @@ pub fn without(subset: Subset, project: Project) -> Subset {
 }
 
 pub fn union(one: Subset, other: Subset) -> Subset {
-  claim every project in 0..16 {
+  claim every project in 0..max_finalists {
     has(result, project) == (has(one, project) or has(other, project))
   }
 
@@ -45,7 +45,7 @@ pub fn union(one: Subset, other: Subset) -> Subset {
 
 // Returns those of the first `size` projects that aren't in the subset.
 pub fn others(subset: Subset, size: FinalistCount) -> Subset {
-  claim every project in 0..16 {
+  claim every project in 0..max_finalists {
     has(result, project) == (project < size and not has(subset, project))
   }
 
@@ -57,7 +57,7 @@ pub fn others(subset: Subset, size: FinalistCount) -> Subset {
 pub fn size_of(subset: Subset) -> Int { u16(subset).count_ones() }
 
 pub proof fn only_zero_is_empty(subset: Subset) {
-  claim (subset == 0) == every project in 0..16 { not has(subset, project) }
+  claim (subset == 0) == every project in 0..max_finalists { not has(subset, project) }
   claim (subset == 0) == (size_of(subset) == 0)
 }
 
@@ -68,7 +68,7 @@ pub proof fn fits_within(subset: Subset, size: FinalistCount) {
 
 pub proof fn members_are_finalists(subset: Subset, size: FinalistCount) {
   require subset <= everyone(size)
-  claim every project in 0..16 {
+  claim every project in 0..max_finalists {
     if has(subset, project) { project < size }
   }
 }
