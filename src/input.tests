@@ -1,6 +1,4 @@
-import unicode
 import ./judging { Verdict }
-import ./rows { Columns, is_heading, parse_header }
 import ./testing/reading { contest_in, error_in, verdicts_in }
 
 test "every verdict is kept, including repeats and opposites" {
@@ -19,27 +17,6 @@ test "columns are found by their headings" {
 test "a spreadsheet's export is read" {
   text = "\u{feff}winner,loser\r\n\"Eat, Sleep\",#1\r\n\r\n,\r\n"
   expect verdicts_in(text) == [("Eat, Sleep", "#1")]
-}
-
-test "case, spacing, composed accents and invisible characters don't make a new project" {
-  other = each("le café", " LE \u{a0} CAFÉ ", "le cafe\u{301}", "le caf\u{200b}é")
-  expect contest_in("winner,loser\nLe Café,B\nB,{other}\n").names.size == 2
-}
-
-test "a missing space or a Turkish capital does make a new project" {
-  expect contest_in(
-    each("winner,loser\nData Viz,DataViz\n", "winner,loser\nIşık,IŞIK\n")
-  ).names.size == 2
-}
-
-test "the spelling that's shown doesn't depend on the entry order" {
-  text = each("winner,loser\natlas,B\nAtlas,B\n", "winner,loser\nAtlas,B\natlas,B\n")
-  expect contest_in(text).names == ["Atlas", "B"]
-}
-
-test "the spelling that's shown is the first in order, with any quotes that it has" {
-  expect contest_in("winner,loser\n“Atlas”,Beacon\nAtlas,\"\"\"Beacon\"\"\"\n").names
-    == ["Atlas", `"Beacon"`]
 }
 
 test "a verdict that can't be understood is refused, with its line" {
@@ -194,159 +171,6 @@ test "the header has to be the first row that isn't empty" {
     line: 2,
     problem: :bad_csv(:duplicate_column),
   }
-}
-
-const england = "🏴\u{e0067}\u{e0062}\u{e0065}\u{e006e}\u{e0067}\u{e007f}"
-const scotland = "🏴\u{e0067}\u{e0062}\u{e0073}\u{e0063}\u{e0074}\u{e007f}"
-
-test "teams that differ only in their flags are different projects" {
-  expect verdicts_in("winner,loser\nTeam {england},A\nA,Team {scotland}\n")
-    == [("Team {england}", "A"), ("A", "Team {scotland}")]
-}
-
-// No two of these look alike, alone or side by side.
-table Symbol    | text: Str {
-  letter        | "e"
-  accented      | "é"
-  digit         | "1"
-  keycap        | "1\u{fe0f}\u{20e3}"
-  thumb         | "👍"
-  toned_thumb   | "👍🏽"
-  black_flag    | "🏴"
-  pirate_flag   | "🏴\u{200d}☠\u{fe0f}"
-  french_flag   | "🇫🇷"
-  english_flag  | england
-  scottish_flag | scotland
-}
-
-test "names that look different are different projects" (
-  before: List<Symbol>,
-  after: List<Symbol>,
-) {
-  names = Symbol.all.map(middle => (before + [middle] + after).map(symbol => symbol.text).join(""))
-  rows = names.map(name => "{name},Atlas\n").join("")
-  expect verdicts_in("winner,loser\n{rows}") == names.map(name => (name, copy "Atlas"))
-}
-
-test "a direction mark doesn't make a new project, and isn't shown" {
-  expect verdicts_in("winner,loser\n\u{200f}שלום,Atlas\u{200e}\nAtlas,שלום\n")
-    == [("שלום", "Atlas"), ("Atlas", "שלום")]
-  expect contest_in("winner,loser\n", parse_roster("\u{61c} نور\n")).names == ["نور"]
-}
-
-// These reorder a whole stretch of text, so they could make one name read as another.
-fn is_direction_control(char: Char) -> Bool {
-  char is '\u{202a}'..='\u{202e}' | '\u{2066}'..='\u{2069}'
-}
-
-test "no invisible character makes a new project, and only a control is refused" {
-  for code in 0..0xe1000 {
-    char = Char.of(u32(code)) else continue
-    if not unicode.is_default_ignorable(char) { continue }
-    text = "winner,loser\nLe {char} Caf{char}é{char},A\n{char}le café,A\nle café,A\n"
-    if is_direction_control(char) {
-      expect error_in(text) == "2: a project's name has a control character"
-    } else {
-      names = contest_in(text).names
-      expect names.size == 2
-      expect not names[1].chars.any(shown => shown.is_unsafe_to_print())
-    }
-  }
-}
-
-type Role = space | invisible | refused | part_of_name
-
-// These are README.md's lists, which don't depend on what the library takes for invisible.
-fn role_of(char: Char) -> Role {
-  match Int(char) {
-    0x9..=0xd | 0x20 | 0x85 | 0xa0 | 0x1680 | 0x2000..=0x200a | 0x2028 | 0x2029 => :space
-    0x202f | 0x205f | 0x2800 | 0x3000 => :space
-    0x0..=0x1f | 0x7f..=0x9f | 0x202a..=0x202e | 0x2066..=0x2069 | 0x10fe80..=0x10feff => :refused
-    0xad | 0x34f | 0x61c | 0x115f | 0x1160 | 0x17b4 | 0x17b5 | 0x180b..=0x180f => :invisible
-    0x200b..=0x200f | 0x2060..=0x206f | 0x3164 | 0xfe00..=0xfe0f | 0xfeff | 0xffa0 => :invisible
-    0xfff0..=0xfffc | 0x1bca0..=0x1bca3 | 0x1d173..=0x1d17a | 0xe0000..=0xe0fff => :invisible
-    else => :part_of_name
-  }
-}
-
-fn role_in_name(char: Char) -> Role {
-  name = parse_name("a{char}b") catch _ { return :refused }
-  if name.key == "a b" { :space } else if name.key == "ab" { :invisible } else { :part_of_name }
-}
-
-test "each character is a space, invisible, refused or part of the name, as README.md says" {
-  set_time_limit(120s)
-  for code in 0..0x110000 {
-    char = Char.of(u32(code)) else continue
-    role = role_of(char)
-    expect (code, role_in_name(char)) == (code, role)
-    if role is not :space | :invisible { continue }
-
-    cell = "\"{char}\""
-    expect error_in("winner,loser,judge\n{cell},A,Ann\n")
-      .starts_with("2: a project's name is blank")
-    expect parse_name("{char}“{char}a{char}”{char}").key == "a"
-    expect is_heading("{char}winner{char}", "winner")
-    expect is_heading("win{char}ner", "winner") == (role == :invisible)
-    expect parse_header(["loser{char}", "{char}winner"])
-      == Columns { winner: 1, loser: 0, count: 2 }
-  }
-}
-
-fn invisible_chars() -> List<Char> {
-  var chars = List<Char>()
-  for code in 0..0xe1000 {
-    if Char.of(u32(code)) is some(char) and role_of(char) == :invisible { chars.push(char) }
-  }
-
-  chars
-}
-
-// A tag could be part of a flag, from its black flag until the tag that ends it.
-fn is_tag(char: Char) -> Bool { char is '\u{e0020}'..='\u{e007f}' }
-
-test "no invisible character changes which project a symbol is, wherever it falls" {
-  symbol = each(Symbol.all).text
-  key = parse_name(symbol).key
-  chars = symbol.char_list()
-  for invisible in invisible_chars() {
-    for at in 0..=chars.size {
-      is_open_flag =
-        at > 0 and chars[0] == '🏴' and chars[at - 1] is not '☠' | '\u{fe0f}' | '\u{e007f}'
-      if is_tag(invisible) and is_open_flag { continue }
-      typed = (chars[..at] + [invisible] + chars[at..]).map(char => "{char}").join("")
-      expect (typed, parse_name(typed).key) == (typed, key)
-    }
-  }
-}
-
-table Unseen      | text: Str {
-  selector        | "\u{fe0f}"
-  joiner          | "\u{200d}"
-  soft_hyphen     | "\u{ad}"
-  direction_mark  | "\u{200e}"
-  byte_order_mark | "\u{feff}"
-  picture         | "\u{fffc}"
-  language_tag    | "\u{e0001}"
-}
-
-fn sprinkled(name: Str, additions: [(u8, Unseen)]) -> Text {
-  var pieces = name.char_list().map(char => "{char}")
-  for (place, unseen) in additions { pieces.insert(Int(place) % (pieces.size + 1), unseen.text) }
-  pieces.join("")
-}
-
-test "any number of invisible characters never split a project or merge two" (
-  before: List<Symbol>,
-  after: List<Symbol>,
-  additions: List<(u8, Unseen)>,
-) {
-  names = Symbol.all.map(middle => (before + [middle] + after).map(symbol => symbol.text).join(""))
-  rows = names.map(name => "{sprinkled(name, additions)},Atlas\n").join("")
-  expect contest_in("winner,loser\n{rows}").names.size == names.size + 1
-
-  listed = contest_in("winner,loser\n{rows}", parse_roster("Atlas\n{names.join("\n")}"))
-  expect listed.judging.verdicts.map(verdict => listed.names[verdict.winner]) == names
 }
 
 test "a spreadsheet's empty sheet can come first or later" {

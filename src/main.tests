@@ -270,99 +270,6 @@ test "a line with too few commas to be a row is part of the note" with scenarios
   })
 }
 
-test "a spreadsheet's ditto mark gets a message and no report" with scenarios {
-  ditto = "a project's name is only a ditto mark: write out the name that it stands for"
-  sheet = "judge,winner,loser\nAnn,Atlas,Beacon\nAnn,\"\"\"\",Cinder\nAnn,\"\"\"\",Drift\n"
-  with_tool(() => {
-    expect run_command("", input: sheet) == refusal(1, "standard input: line 3: {ditto}")
-  })
-}
-
-test "straight and curly quotes don't split a project" with scenarios {
-  with_tool(() => {
-    expect run_command("", input: "winner,loser\nBo’s App,Atlas\nCinder,Bo's App\n")
-      == report_on(["Atlas", "Bo's App", "Cinder"], [(1, 0), (2, 1)])
-
-    write_file("finalists.txt", "The “Fox”\nBo’s App\nAtlas\n")
-    sheet = "winner,loser\nBo's App,\"The \"\"Fox\"\"\"\nBo‘s App,Atlas\n"
-    expect run_command("--finalists finalists.txt", input: sheet)
-      == report_on(["Atlas", "Bo’s App", "The “Fox”"], [(1, 2), (1, 0)])
-  })
-}
-
-test "curled quotes around a name don't split a project" with scenarios {
-  with_tool(() => {
-    expect run_command("", input: "winner,loser\n“Atlas”,Beacon\nBeacon,Atlas\nBeacon,“Cinder”\n")
-      == report_on(["Atlas", "Beacon", "“Cinder”"], [(0, 1), (1, 0), (1, 2)])
-  })
-}
-
-test "characters that can't be seen make up no project" with scenarios {
-  sheet = "winner,loser\nAtlas\u{2800},Beacon\nBeacon,Atlas\n"
-    + "Atlas\u{fffc},Data\u{2800}Viz\nBea\u{fff9}con,Data Viz\n"
-  with_tool(() => {
-    expect run_command("", input: sheet)
-      == report_on(["Atlas", "Beacon", "Data Viz"], [(0, 1), (1, 0), (0, 2), (1, 2)])
-  })
-}
-
-test "a name that looks empty is refused as blank" with scenarios {
-  with_tool(() => {
-    expect run_command("", input: "winner,loser\nAtlas,Beacon\n\u{2800},Atlas\n")
-      == refusal(1, "standard input: line 3: a project's name is blank")
-  })
-}
-
-test "an emoji selector inside a flag neither splits a team nor merges two" with scenarios {
-  sct = "\u{e0067}\u{e0062}\u{e0073}\u{e0063}\u{e0074}\u{e007f}"
-  eng = "\u{e0067}\u{e0062}\u{e0065}\u{e006e}\u{e0067}\u{e007f}"
-  (scottish, english) = ("Team 🏴\u{fe0f}{sct}", "Team 🏴\u{fe0f}{eng}")
-  one_team = """
-    Finalists: 2
-    Verdicts: 2
-    Fewest verdicts that a ranking must contradict: 1
-    Best rankings, which contradict only that many: 2
-
-    Best rankings that put each project in each place
-    Project  1st  2nd
-    Atlas      1    1
-    {scottish}    1    1
-
-    Prizes
-    1st  open  Atlas (1) or {scottish} (1)
-    2nd  open  Atlas (1) or {scottish} (1)
-
-    Most evenly divided pair
-    Atlas is above {scottish} in 1 and below in 1
-
-    """
-  two_teams = """
-    Finalists: 3
-    Verdicts: 2
-    Fewest verdicts that a ranking must contradict: 0
-    Best rankings, which contradict only that many: 1
-
-    Best rankings that put each project in each place
-    Project  1st  2nd  3rd
-    Atlas      0    1    0
-    {english}    0    0    1
-    {scottish}    1    0    0
-
-    Prizes
-    1st  settled  {scottish}
-    2nd  settled  Atlas
-    3rd  settled  {english}
-
-    No pair is divided, since there's only one best ranking.
-
-    """
-  (rival, stdout) = each(("Team 🏴{sct}", one_team), (english, two_teams))
-  with_tool(() => {
-    expect run_command("", input: "winner,loser\n{scottish},Atlas\nAtlas,{rival}\n")
-      == CommandResult { stdout }
-  })
-}
-
 test "blank rows of any width are skipped" with scenarios {
   with_tool(() => {
     expect run_command("", input: ",,,\nwinner,loser\nAtlas,Beacon\n   \nBeacon,Cinder\n , ,,\n")

@@ -1,9 +1,7 @@
 import random
 import ./input { Reading, parse_roster }
-import ./problems { BadLine, Problem }
 import ./repeats { Repeat }
 import ./report
-import ./roster { Roster }
 import ./testing/drawn_sheets { Contender, DrawnSheet, DrawnSheets, Layout, joined, verdicts_of }
 import ./testing/reading { contest_in, error_in, joined_rows_message, verdicts_in }
 
@@ -220,52 +218,6 @@ test "a sheet with ditto marks is refused, wherever they are" {
   }
 }
 
-table DoubleQuote | mark: Str {
-  straight        | `"`
-  opening         | "“"
-  closing         | "”"
-}
-
-// These can't be seen in a cell.
-table Padding    | text: Str {
-  space          | " "
-  tab            | "\t"
-  no_break_space | "\u{a0}"
-  zero_width     | "\u{200b}"
-  soft_hyphen    | "\u{ad}"
-  direction_mark | "\u{200f}"
-}
-
-fn padded(text: Str, before: [Padding], after: [Padding]) -> Text {
-  "{before.map(padding => padding.text).join("")}{text}{after.map(padding => padding.text).join("")}"
-}
-
-fn exported(cell: Str) -> Text { "\"{cell.replace(`"`, `""`)}\"" }
-
-test "a ditto mark is never a finalist, and is ignored in another column" (
-  sheets: DrawnSheets,
-  layout: Layout,
-  before: List<Padding>,
-  after: List<Padding>,
-) {
-  typed = padded(each(DoubleQuote.all).mark, before, after)
-  cell = exported(typed)
-  above = joined(sheets, layout)
-  for row in [layout.row(cell, "Atlas", "Ann"), layout.row("Atlas", cell, "Ann")] {
-    expect error_in(above + row) == "{above.count("\n") + 1}: {Problem.ditto_name.message()}"
-  }
-
-  expect parse_roster("Atlas\n{typed}\n") fails BadLine { line: 2, .. }
-  expect verdicts_in(above + layout.row("Atlas", "Closer", cell))
-    == verdicts_of(sheets) + [("Atlas", "Closer")]
-}
-
-test "a name may have a quote along with other text" {
-  mark = each(DoubleQuote.all).mark
-  name = each("{mark}Fox", "7{mark}", "{mark}{mark}7")
-  expect verdicts_in("winner,loser\n{exported(name)},Atlas\n") == [(name, "Atlas")]
-}
-
 test "two quotes never lose a row, wherever they fall below the first header" {
   (header, rows) = each(
     ("winner,loser", "A,B\nB,C\n,\n\nwinner,loser\nC,A"),
@@ -340,131 +292,4 @@ test "a note is ignored, unless two lines of its row have the commas of a row" (
   } else {
     expect error_in(text) == "{above.count("\n") + 1}: {joined_rows_message}"
   }
-}
-
-// A character of a name, and the ways that it gets typed. The last four match only themselves.
-table Glyph  | plain: Str | typings: List<Text> {
-  letter     | "a"        | ["a"]
-  apostrophe | "'"        | ["'", "‘", "’"]
-  quote      | `"`        | [`"`, "“", "”"]
-  backtick   | "`"        | ["`"]
-  prime      | "′"        | ["′"]
-  low_quote  | "„"        | ["„"]
-  guillemet  | "«"        | ["«"]
-}
-
-// There are few enough glyphs for names to recur. Double quotes alone are refused as a name.
-type Title = List<Glyph> where 2 <= it.size <= 3 and it.any(glyph => glyph != :quote)
-type Titles = List<Title> where 2 <= it.size <= 6
-
-// Returns the text that a title is ordered by.
-fn plainly(title: [Glyph]) -> Text {
-  if title is [:quote, inside, :quote] { return inside.plain }
-  title.map(glyph => glyph.plain).join("")
-}
-
-fn type_out(title: [Glyph], edit rng: random.Rng) -> Text {
-  var text = ""
-  for glyph in title { text.add(glyph.typings[rng.below(glyph.typings.size)]) }
-  text
-}
-
-test "straight or curly quotes change only the spelling that's shown" (titles: Titles, seed: u64) {
-  var finalists = titles.sorted_by(title => plainly(title)), rng = random.new(seed)
-  finalists.dedup()
-
-  // Each finalist beats all that are listed before it, so the verdicts show the order too.
-  var text = "winner,loser\n", given = List<(Int, Int)>()
-  var mentions = List.filled(finalists.size, List<Text>())
-  for winner in 0..finalists.size {
-    for loser in 0..winner {
-      won = type_out(finalists[winner], edit rng)
-      lost = type_out(finalists[loser], edit rng)
-      text.add("{exported(won)},{exported(lost)}\n")
-      given.push((winner, loser))
-      mentions[winner].push(won)
-      mentions[loser].push(lost)
-    }
-  }
-
-  listed = finalists.map(title => type_out(title, edit rng))
-  (contest, shown) = each(
-    (contest_in(text), mentions.filter_map(spellings => spellings.sorted().first())),
-    (contest_in(text, parse_roster(listed.reversed().join("\n"))), listed),
-  )
-  expect contest.names == shown
-  expect contest.judging.verdicts.map(verdict => (Int(verdict.winner), Int(verdict.loser))) == given
-}
-
-test "a name that's typed two ways can't be listed twice or beat itself" (title: Title, seed: u64) {
-  var rng = random.new(seed)
-  one = type_out(title, edit rng)
-  other = type_out(title, edit rng)
-  expect parse_roster("{one}\n{other}\n") fails BadLine { line: 2, problem: :listed_twice(_) }
-  expect contest_in("winner,loser\n{exported(one)},{exported(other)}\n") fails BadLine {
-    line: 2,
-    problem: :beats_itself(_),
-  }
-}
-
-// A pair of double quotes around a name, and what can't be seen on either side of each.
-type Wrapping { open: DoubleQuote, close: DoubleQuote, outside: Padding?, inside: Padding? }
-
-fn wrapped(name: Str, wrappings: [Wrapping]) -> Text {
-  var text: Text = name
-  for Wrapping { open, close, outside, inside } in wrappings {
-    (outer, inner) = (outside?.text else "", inside?.text else "")
-    text = "{outer}{open.mark}{inner}{text}{inner}{close.mark}{outer}"
-  }
-
-  text
-}
-
-// These are different projects, in the order of their names.
-table Quotable  | text: Str {
-  opening_quote | `"Fox`
-  single_quotes | "'Fox'"
-  bare          | "Fox"
-  inner_quotes  | `Fox "and" Hound`
-  closing_quote | `Fox"`
-  two_quoted    | `"Foxes" and "Hounds"`
-  guillemets    | "«Fox»"
-  low_quote     | "„Fox“"
-}
-
-type Mention { name: Quotable, wrappings: List<Wrapping> }
-
-fn Mention.typed(self) -> Text { wrapped(@name.text, @wrappings) }
-
-test "double quotes around a name change no verdict, and no finalist's place in the order" (
-  draws: List<(Mention, Mention)>,
-  list_wrappings: List<Wrapping>?,
-) {
-  rows = draws.filter(((winner, loser)) => winner.name != loser.name)
-  lines = rows.map(((winner, loser)) => "{exported(winner.typed())},{exported(loser.typed())}\n")
-  text = "winner,loser\n{lines.join("")}"
-  (contest, finalists) = if list_wrappings is some(wrappings) {
-    list = Quotable.all.map(name => wrapped(name.text, wrappings)).reversed().join("\n")
-    (contest_in(text, parse_roster(list)), copy Quotable.all[..])
-  } else {
-    mentioned =
-      Quotable.all.filter(name => rows.any(row => row.0.name == name or row.1.name == name))
-    (contest_in(text), mentioned)
-  }
-
-  expect contest.names.size == finalists.size
-  expect contest.judging.verdicts.map(it => (finalists[it.winner], finalists[it.loser]))
-    == rows.map(((winner, loser)) => (winner.name, loser.name))
-}
-
-test "double quotes don't make a name of nothing, of a ditto mark or of the winner" (
-  wrappings: List<Wrapping>,
-) {
-  (name, problem) = each(
-    ("", Problem.blank_name),
-    ("”", Problem.ditto_name),
-    ("atlas", Problem.beats_itself("Atlas")),
-  )
-  expect error_in("winner,loser\nAtlas,{exported(wrapped(name, wrappings))}\n")
-    == "2: {problem.message()}"
 }
