@@ -226,26 +226,38 @@ test "no invisible character changes which project a symbol is, wherever it fall
   }
 }
 
-table Unseen      | text: Str {
-  selector        | "\u{fe0f}"
-  joiner          | "\u{200d}"
-  soft_hyphen     | "\u{ad}"
-  direction_mark  | "\u{200e}"
-  byte_order_mark | "\u{feff}"
-  picture         | "\u{fffc}"
-  language_tag    | "\u{e0001}"
+// Characters that can't be seen in a cell.
+table Unseen      | text: Str   | is_space: Bool {
+  space           | " "         | true
+  tab             | "\t"        | true
+  no_break_space  | "\u{a0}"    | true
+  zero_width      | "\u{200b}"  | false
+  selector        | "\u{fe0f}"  | false
+  joiner          | "\u{200d}"  | false
+  soft_hyphen     | "\u{ad}"    | false
+  left_to_right   | "\u{200e}"  | false
+  right_to_left   | "\u{200f}"  | false
+  byte_order_mark | "\u{feff}"  | false
+  picture         | "\u{fffc}"  | false
+  language_tag    | "\u{e0001}" | false
 }
 
-fn sprinkled(name: Str, additions: [(u8, Unseen)]) -> Text {
+// Unlike a space, these make no difference even inside a word.
+type Invisible = Unseen where not it.is_space
+
+fn sprinkled(name: Str, additions: [(u8, Invisible)]) -> Text {
   var pieces = name.char_list().map(char => "{char}")
-  for (place, unseen) in additions { pieces.insert(Int(place) % (pieces.size + 1), unseen.text) }
+  for (place, invisible) in additions {
+    pieces.insert(Int(place) % (pieces.size + 1), invisible.text)
+  }
+
   pieces.join("")
 }
 
 test "any number of invisible characters never split a project or merge two" (
   before: List<Symbol>,
   after: List<Symbol>,
-  additions: List<(u8, Unseen)>,
+  additions: List<(u8, Invisible)>,
 ) {
   names = Symbol.all.map(middle => (before + [middle] + after).map(symbol => symbol.text).join(""))
   rows = names.map(name => "{sprinkled(name, additions)},Atlas\n").join("")
@@ -351,18 +363,8 @@ table DoubleQuote | mark: Str {
   closing         | "”"
 }
 
-// These can't be seen in a cell.
-table Padding    | text: Str {
-  space          | " "
-  tab            | "\t"
-  no_break_space | "\u{a0}"
-  zero_width     | "\u{200b}"
-  soft_hyphen    | "\u{ad}"
-  direction_mark | "\u{200f}"
-}
-
 // A pair of double quotes around a name, and what can't be seen on either side of each.
-type Wrapping { open: DoubleQuote, close: DoubleQuote, outside: Padding?, inside: Padding? }
+type Wrapping { open: DoubleQuote, close: DoubleQuote, outside: Unseen?, inside: Unseen? }
 
 fn wrapped(name: Str, wrappings: [Wrapping]) -> Text {
   var text: Text = name
@@ -433,15 +435,15 @@ test "a spreadsheet's ditto mark gets a message and no report" with scenarios {
   })
 }
 
-fn padded(text: Str, before: [Padding], after: [Padding]) -> Text {
-  "{before.map(padding => padding.text).join("")}{text}{after.map(padding => padding.text).join("")}"
+fn padded(text: Str, before: [Unseen], after: [Unseen]) -> Text {
+  "{before.map(unseen => unseen.text).join("")}{text}{after.map(unseen => unseen.text).join("")}"
 }
 
 test "a ditto mark is never a finalist, and is ignored in another column" (
   sheets: DrawnSheets,
   layout: Layout,
-  before: List<Padding>,
-  after: List<Padding>,
+  before: List<Unseen>,
+  after: List<Unseen>,
 ) {
   typed = padded(each(DoubleQuote.all).mark, before, after)
   cell = exported(typed)
