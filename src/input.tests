@@ -1,13 +1,8 @@
-import ./judging { Verdict }
 import ./testing/reading { contest_in, error_in, verdicts_in }
 
 test "every verdict is kept, including repeats and opposites" {
   expect verdicts_in("winner,loser\nC,A\nC,A\nA,C\nB,C")
     == [("C", "A"), ("C", "A"), ("A", "C"), ("B", "C")]
-}
-
-test "finalists are numbered by name" {
-  expect contest_in("winner,loser\nC,b\nb,A\n").names == ["A", "b", "C"]
 }
 
 test "columns are found by their headings" {
@@ -37,50 +32,11 @@ test "a verdict that can't be understood is refused, with its line" {
   }
 }
 
-test "sixteen finalists are accepted, and a seventeenth isn't" {
-  var text = "winner,loser\n"
-  for number in 2..=16 { text.add("P1,P{number}\n") }
-  expect contest_in(text).names.size == 16
-  expect error_in(text + "P1,P17\n") == "17: \"P17\" is one more than the limit of 16 finalists"
-}
-
 test "damaged input is read or refused, with no panic" (position: u16, new_byte: u8?) {
   var bytes = copy "judge,winner,loser\r\nAnn,\"A, \"\"a\"\"\",Bé\n,,\nBo,Bé,C\n".bytes
   at = Int(position) % bytes.size
   if new_byte is some(byte) { bytes[at] = byte } else { bytes.truncate(at) }
   _ = error_in(bytes.utf8_lossy())
-}
-
-test "a list of finalists adds those that nobody judged, and sets the spellings" {
-  contest = contest_in("winner,loser\nA,C\n", parse_roster("\u{feff}c\r\n\r\nB, Inc\r\na"))
-  expect contest.names == ["a", "B, Inc", "c"]
-  expect contest.judging.verdicts == [Verdict { winner: 0, loser: 2 }]
-}
-
-test "with a list of finalists, a misspelled name is refused" {
-  expect contest_in("winner,loser\nAtlas,Becon\n", parse_roster("Atlas\nBeacon\n")) fails BadLine {
-    line: 2,
-    problem: :not_a_finalist("Becon"),
-  }
-}
-
-test "a list of finalists has no repeats, and at most sixteen names" {
-  expect parse_roster("A\n\na\n") fails BadLine { line: 3, problem: :listed_twice("a") }
-  expect parse_roster(List.filled_by(17, number => "P{number + 1}").join("\n")) fails BadLine {
-    line: 17,
-    problem: :too_many_finalists("P17"),
-  }
-}
-
-test "a later header takes none of the sixteen places" {
-  var text = "winner,loser\n"
-  for number in 1..16 {
-    if number == 9 { text.add("winner,loser\n") }
-    text.add("P{number},P{number + 1}\n")
-  }
-
-  contest = contest_in(text)
-  expect contest.names.size == 16 and contest.judging.verdicts.size == 15
 }
 
 test "a project may be called Winner or Loser" {

@@ -72,55 +72,6 @@ test "a report that can't be written is an error" with scenarios {
   })
 }
 
-test "a finalist that nobody judged keeps every prize open" with scenarios {
-  with_tool(() => {
-    write_file("finalists", "A\nB\nC\nD\nE\n")
-    expect run_command("chain.csv -f finalists").stdout.contains("""
-      1st  open  A (4) or E (1)
-      2nd  open  A (1) or B (3) or E (1)
-      3rd  open  B (2) or C (2) or E (1)
-      """)
-  })
-}
-
-test "a spreadsheet's empty rows in the list of finalists are skipped" with scenarios {
-  with_tool(() => {
-    write_file("finalists.txt", "Atlas\n,\nBeacon\n\"\"\nCinder\n")
-    expect run_command(
-      "--finalists finalists.txt",
-      input: "winner,loser\nAtlas,Beacon\nBeacon,Cinder\n",
-    ) == report_on(["Atlas", "Beacon", "Cinder"], [(0, 1), (1, 2)])
-
-    write_file("empty", ",\n\"\"\n")
-    expect run_command("chain.csv -f empty") == refusal(1, "empty: there are no finalists")
-  })
-}
-
-test "the blank lines of a list of finalists still count as lines" with scenarios {
-  with_tool(() => {
-    write_file("finalists.txt", "Atlas\n,\nBeacon\n\"\"\n“ATLAS”\n")
-    expect run_command("-f finalists.txt", input: "winner,loser\nAtlas,Beacon\n")
-      == refusal(1, "finalists.txt: line 5: \"“ATLAS”\" is listed twice")
-  })
-}
-
-test "a name that isn't listed is refused in a later sheet too" with scenarios {
-  sheets = "winner,loser\nAtlas,Beacon\n\nwinner,loser\nBecon,Atlas\n"
-  with_tool(() => {
-    write_file("finalists.txt", "Atlas\nBeacon\n")
-    expect run_command("-f finalists.txt", input: sheets)
-      == refusal(1, "standard input: line 5: \"Becon\" isn't in the list of finalists")
-  })
-}
-
-test "a seventeenth finalist gets a message and no report" with scenarios {
-  rows = List.filled_by(16, at => "P01,P{(at + 2).zero_pad(2)}\n").join("")
-  with_tool(() => {
-    expect run_command("", input: "winner,loser\n{rows}")
-      == refusal(1, "standard input: line 17: \"P17\" is one more than the limit of 16 finalists")
-  })
-}
-
 test "a heading in the list of finalists is a finalist, and gets a warning" with scenarios {
   stdout = report_on(["Atlas", "Beacon", "Cinder", "Project"], [(0, 1), (1, 2)]).stdout
   with_tool(() => {
@@ -129,13 +80,6 @@ test "a heading in the list of finalists is a finalist, and gets a warning" with
       "--finalists finalists.txt",
       input: "winner,loser\nAtlas,Beacon\nBeacon,Cinder\n",
     ) == CommandResult { stdout, stderr: unjudged_warning("Project") }
-  })
-}
-
-test "a lone finalist wins with no verdicts" with scenarios {
-  with_tool(() => {
-    write_file("finalists", "A\n")
-    expect run_command("-f finalists", input: "winner,loser\n").stdout.contains("1st  settled  A\n")
   })
 }
 

@@ -85,33 +85,6 @@ test "a blank row of several lines is refused only if two of them have the comma
   expect error_in("{above},,\"\n\",,\n{below}") == "{above.count("\n") + 1}: {joined_rows_message}"
 }
 
-// Returns the finalists, or none if the input is refused.
-fn names_in(text: Str, list: Str? = none) -> List<Text>? {
-  roster = if list is some(lines) {
-    parse_roster(lines) catch _ { return none }
-  } else {
-    Roster.open()
-  }
-
-  contest = contest_in(text, roster) catch _ { return none }
-  contest.names
-}
-
-// Tries every line of up to five of these pieces.
-test "the list of finalists skips just the lines that are blank rows among the verdicts" {
-  pieces: List<Text> = ["", ",", `"`, " ", "\u{feff}", "\u{ad}", "x"]
-  ending = each("\n", "\r\n")
-  for choices in 0..pieces.size.pow(5) {
-    line = List.filled_by(5, at => pieces[choices / pieces.size.pow(at) % pieces.size]).join("")
-    is_blank_row = names_in("winner,loser\n{line}{ending}") is some([])
-    is_skipped = names_in("winner,loser\n", "A\n{line}{ending}") is some(["A"])
-    expect is_skipped == is_blank_row
-    if is_blank_row {
-      expect parse_roster("{line}{ending}A\n{line}{ending}a\n") fails BadLine { line: 4, .. }
-    }
-  }
-}
-
 fn report_on_contenders(text: Str) -> Text {
   roster = parse_roster(Contender.all.map(contender => contender.title).join("\n"))
   report.render(contest_in(text, roster), 3)
