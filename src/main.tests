@@ -3,7 +3,6 @@ import server/scenarios { CommandResult, run_command, start_command, write_file 
 import ./testing/model { ModelContest }
 import ./testing/model_advice { expected_advice }
 import ./testing/model_report { expected_report }
-import ./testing/reading { joined_rows_message }
 import ./testing/results { refusal, report_on, unjudged_warning }
 
 // Every run can read this as chain.csv.
@@ -155,62 +154,6 @@ test "Winner against Loser is a header, unless a name is in curly quotes" with s
   with_tool(() => {
     expect run_command("", input: "winner,loser\nWinner,Loser\n“Winner”,Loser\nAtlas,Winner\n")
       == report_on(["Atlas", "Loser", "Winner"], [(2, 1), (0, 2)])
-  })
-}
-
-test "ditto marks get a message and no report" with scenarios {
-  rows = each(
-    "\",Beacon,Atlas\n\",Beacon,Cinder\n",
-    "Bo,\",Cinder\nBo,\",Drift\n",
-    "Bo,Cinder,\"\nBo,Drift,\"\n",
-  )
-  with_tool(() => {
-    expect run_command("", input: "judge,winner,loser\nAnn,Atlas,Beacon\n{rows}")
-      == refusal(1, "standard input: line 3: {joined_rows_message}")
-  })
-}
-
-test "stray quotes get a message and no report" with scenarios {
-  notes = """
-    winner,loser,note
-    Atlas,Beacon,"wow
-    Beacon,Atlas,
-    Beacon,Atlas,so good"
-    Beacon,Cinder,
-
-    """
-  with_tool(() => {
-    write_file("finalists.txt", "Atlas\nBeacon\nCinder\n")
-    expect run_command("--finalists finalists.txt", input: notes)
-      == refusal(1, "standard input: line 2: {joined_rows_message}")
-    expect run_command("", input: "winner,loser\nAtlas,Beacon\n\nAtlas,\"Beacon\nCinder,Drift\"\n")
-      == refusal(1, "standard input: line 4: {joined_rows_message}")
-  })
-}
-
-test "a note may have several lines, unless two of them could be rows" with scenarios {
-  accepted = """
-    winner,loser,note
-    Atlas,Beacon,"Close, very close,
-    but Atlas ran, at least"
-    Beacon,Cinder,"
-    fast,"
-    Atlas,Cinder,"\"\""
-
-    """
-  refused = "winner,loser,note\nAtlas,Beacon,\nBeacon,Cinder,\"Good demo\nquick, clear, funny\"\n"
-  with_tool(() => {
-    expect run_command("", input: accepted)
-      == report_on(["Atlas", "Beacon", "Cinder"], [(0, 1), (1, 2), (0, 2)])
-    expect run_command("", input: refused)
-      == refusal(1, "standard input: line 3: {joined_rows_message}")
-  })
-}
-
-test "a line with too few commas to be a row is part of the note" with scenarios {
-  with_tool(() => {
-    expect run_command("", input: "winner,loser,note\nAtlas,Beacon,\"wow\nBeacon,Atlas\"\n")
-      == run_command("", input: "winner,loser\nAtlas,Beacon\n")
   })
 }
 

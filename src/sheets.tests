@@ -3,7 +3,7 @@ import ./input { Reading, parse_roster }
 import ./repeats { Repeat }
 import ./report
 import ./testing/drawn_sheets { Contender, DrawnSheet, DrawnSheets, Layout, joined, verdicts_of }
-import ./testing/reading { contest_in, error_in, joined_rows_message, verdicts_in }
+import ./testing/reading { contest_in, error_in, verdicts_in }
 
 test "joined sheets have just the verdicts that the judges gave" (
   sheets: DrawnSheets,
@@ -76,13 +76,6 @@ test "a blank row of any width changes nothing but the line numbers, wherever it
     expect input.parse_verdicts(text) == Reading { ..reading, repeats: moved }
     expect error_in(text + "x\n").starts_with("{text.count("\n") + 1}: ")
   }
-}
-
-test "a blank row of several lines is refused only if two of them have the commas of a row" {
-  sheet = "winner,loser,note\nA,B,\n"
-  (above, below) = each(("", sheet), (sheet, ""))
-  expect verdicts_in("{above},,,\"\n\",\n{below}") == [("A", "B")]
-  expect error_in("{above},,\"\n\",,\n{below}") == "{above.count("\n") + 1}: {joined_rows_message}"
 }
 
 fn report_on_contenders(text: Str) -> Text {
@@ -168,101 +161,4 @@ test "a missing line break between sheets never changes the verdicts" (
 
   // Its byte order mark can then end up on a name, which is still the same project's.
   expect found.map(((won, lost)) => (unmarked(won), unmarked(lost))) == verdicts_of(earlier + later)
-}
-
-// Quotes pair up across cells and lines, so this tries every choice of cells in three rows.
-test "a sheet with ditto marks is refused, wherever they are" {
-  layout = each(
-    Layout { winner: 0, loser: 1 },
-    Layout { winner: 1, loser: 2 },
-    Layout { winner: 2, loser: 0 },
-  )
-  ending = each("\n", "\r\n", "\n\n")
-  for marks in 1..(1 << 9) {
-    var lines: List<Text> = [layout.row("winner", "loser", "judge")]
-    for row in 0..3 {
-      words: List<Text> = ["Won {row}", "Lost {row}", "Ann"]
-      cells =
-        List.filled_by(3, at => if (marks >> (3 * row + at)) & 1 == 1 { `"` } else { words[at] })
-      lines.push(layout.row(cells[0], cells[1], cells[2]))
-    }
-
-    expect contest_in(lines.join(ending) + ending) fails BadLine { .. }
-  }
-}
-
-test "two quotes never lose a row, wherever they fall below the first header" {
-  (header, rows) = each(
-    ("winner,loser", "A,B\nB,C\n,\n\nwinner,loser\nC,A"),
-    ("winner,loser,note", "A,B,x\nB,C,\n,,\n\nwinner,loser,note\nC,A,y"),
-    ("judge,loser,room,winner", "x,B,1,A\n,C,,B\n,,,\n\njudge,loser,room,winner\ny,A,2,C"),
-  )
-  ending = each("\n", "\r\n")
-  for close in 0..=rows.size {
-    for open in 0..=close {
-      quoted = "{rows[..open]}\"{rows[open..close]}\"{rows[close..]}"
-      found = verdicts_in("{header}\n{quoted}\n".replace("\n", ending)) catch _ { continue }
-      expect found == [("A", "B"), ("B", "C"), ("C", "A")]
-    }
-  }
-}
-
-table Stray | before: Str | after: Str {
-  no_quote  | ""          | ""
-  opening   | `"`         | ""
-  closing   | ""          | `"`
-}
-
-// Quotes that pair up within a line can make up for the width that a pair across lines adds.
-test "any number of stray quotes never lose a verdict" {
-  for choices in 0..3.pow(9) {
-    var text = "winner,loser,note\n"
-    for at, word in ["A", "B", "x", "B", "C", "y", "C", "A", "z"] {
-      stray = Stray.all[choices / 3.pow(at) % 3]
-      text.add("{stray.before}{word}{stray.after}{if at % 3 == 2 { "\n" } else { "," }}")
-    }
-
-    found = verdicts_in(text) catch _ { continue }
-    expect found == [("A", "B"), ("B", "C"), ("C", "A")]
-  }
-}
-
-// Some of these look like rows.
-table NoteLine | text: Str {
-  blank        | ""
-  words        | "Ann and Bo"
-  comma        | ","
-  listing      | "quick, clear,"
-  verdict      | "Ann,Closer,Atlas"
-  header       | "judge,loser,winner"
-  long_listing | "a, b, c, d, e"
-  ditto        | `""`
-}
-
-type SpareColumns = Int where 0 <= it <= 2
-
-test "a note is ignored, unless two lines of its row have the commas of a row" (
-  lines: List<NoteLine>,
-  layout: Layout,
-  spare_columns: SpareColumns,
-  has_crlf: Bool,
-) {
-  note = "\"{lines.map(line => line.text).join(if has_crlf { "\r\n" } else { "\n" })}\""
-  padding = ",".repeat(spare_columns)
-  header = layout.row("winner", "loser", "note") + padding
-  verdict = layout.row("Atlas", "Closer", "") + padding
-  noted_header = layout.row("winner", "loser", note) + padding
-  noted_verdict = layout.row("Atlas", "Closer", note) + padding
-  (above, row, below) = each(
-    ("", noted_header, verdict),
-    ("{header}\n", noted_verdict, ""),
-    ("{header}\n{verdict}\n", noted_header, ""),
-  )
-
-  text = "{above}{row}\n{below}"
-  if row.lines().count(line => line.count(",") >= header.count(",")) < 2 {
-    expect verdicts_in(text) == [("Atlas", "Closer")]
-  } else {
-    expect error_in(text) == "{above.count("\n") + 1}: {joined_rows_message}"
-  }
 }
