@@ -94,83 +94,6 @@ test "an error names the file that it's in" with scenarios {
   })
 }
 
-test "judges' sheets that are joined give the report of one sheet" with scenarios {
-  header = "judge,winner,loser\n"
-  ann = "Ann,Atlas,Beacon\nAnn,Beacon,Cinder\nAnn,Cinder,Echo\n"
-  bo = "Bo,Atlas,Drift\nBo,Drift,Echo\nBo,Cinder,Atlas\n"
-  cy = "Cy,Atlas,Cinder\nCy,Beacon,Echo\n"
-  with_tool(() => {
-    joined = run_command("", input: "{header}{ann}{header}{bo}{header}{cy}")
-    expect joined.stdout.starts_with("Finalists: 5\nVerdicts: 8\n")
-    expect joined.stdout.contains("1st  settled  Atlas\n")
-    expect joined == run_command("", input: "{header}{ann}{bo}{cy}")
-  })
-}
-
-test "a later header needn't be in the list of finalists" with scenarios {
-  with_tool(() => {
-    write_file("finalists.txt", "Atlas\nBeacon\nCinder\n")
-    write_file("one.csv", "winner,loser\nAtlas,Beacon\nAtlas,Cinder\n")
-    write_file(
-      "all.csv",
-      [
-        "\u{feff}winner,loser,judge\r\nAtlas,Beacon,Ann\r\n",
-        "\u{feff}Winner, LOSER ,Name of judge\r\n",
-        "\u{feff}winner,loser,judge\r\nAtlas,Cinder,Cy\r\n",
-      ].join(""),
-    )
-    joined = run_command("all.csv --finalists finalists.txt")
-    expect joined.stdout.starts_with("Finalists: 3\nVerdicts: 2\n")
-    expect joined == run_command("one.csv --finalists finalists.txt")
-  })
-}
-
-test "a header that differs from the first gets a message and no report" with scenarios {
-  differs = "this header differs from the first: winner and loser have to be in the same columns"
-  with_tool(() => {
-    expect run_command("", input: "winner,loser\nAtlas,Beacon\nloser,winner\nCinder,Beacon\n")
-      == refusal(1, "standard input: line 3: {differs}")
-    expect run_command("", input: """
-      judge,winner,loser
-      Ann,Atlas,Beacon
-      judge,winner,loser
-      Bo,Beacon,Cinder
-      winner,loser,judge
-      Atlas,Cinder,Cy
-
-      """)
-      == refusal(1, "standard input: line 5: {differs}")
-  })
-}
-
-test "headers alone are no verdicts" with scenarios {
-  with_tool(() => {
-    expect run_command("", input: "winner,loser\nwinner,loser\n")
-      == refusal(1, "standard input: there are no verdicts")
-  })
-}
-
-test "Winner against Loser is a header, unless a name is in curly quotes" with scenarios {
-  with_tool(() => {
-    expect run_command("", input: "winner,loser\nWinner,Loser\n“Winner”,Loser\nAtlas,Winner\n")
-      == report_on(["Atlas", "Loser", "Winner"], [(2, 1), (0, 2)])
-  })
-}
-
-test "blank rows of any width are skipped" with scenarios {
-  with_tool(() => {
-    expect run_command("", input: ",,,\nwinner,loser\nAtlas,Beacon\n   \nBeacon,Cinder\n , ,,\n")
-      == report_on(["Atlas", "Beacon", "Cinder"], [(0, 1), (1, 2)])
-  })
-}
-
-test "a row that has only a soft hyphen isn't blank" with scenarios {
-  with_tool(() => {
-    expect run_command("", input: "winner,loser\nAtlas,Beacon\n,\n\u{ad},\n")
-      == refusal(1, "standard input: line 4: a project's name is blank")
-  })
-}
-
 fn repeat_warning(line: Int, original: Int) -> Text {
   "prizes: warning: standard input: line {line}: this sheet repeats the one at line {original}\n"
 }

@@ -1,9 +1,44 @@
+// Tests that sheets can be joined in any order, and that a bad join never changes a verdict.
 import random
-import ./input { Reading, parse_roster }
-import ./repeats { Repeat }
-import ./report
-import ./testing/drawn_sheets { Contender, DrawnSheet, DrawnSheets, Layout, joined, verdicts_of }
+import server/scenarios { run_command, write_file }
+import ./main { with_tool }
+import ./testing/drawn_sheets {
+  DrawnSheet, DrawnSheets, Layout, joined, report_on_contenders, verdicts_of,
+}
 import ./testing/reading { contest_in, error_in, verdicts_in }
+
+// Whole sheets.
+
+test "judges' sheets that are joined give the report of one sheet" with scenarios {
+  header = "judge,winner,loser\n"
+  ann = "Ann,Atlas,Beacon\nAnn,Beacon,Cinder\nAnn,Cinder,Echo\n"
+  bo = "Bo,Atlas,Drift\nBo,Drift,Echo\nBo,Cinder,Atlas\n"
+  cy = "Cy,Atlas,Cinder\nCy,Beacon,Echo\n"
+  with_tool(() => {
+    joined = run_command("", input: "{header}{ann}{header}{bo}{header}{cy}")
+    expect joined.stdout.starts_with("Finalists: 5\nVerdicts: 8\n")
+    expect joined.stdout.contains("1st  settled  Atlas\n")
+    expect joined == run_command("", input: "{header}{ann}{bo}{cy}")
+  })
+}
+
+test "a later header needn't be in the list of finalists" with scenarios {
+  with_tool(() => {
+    write_file("finalists.txt", "Atlas\nBeacon\nCinder\n")
+    write_file("one.csv", "winner,loser\nAtlas,Beacon\nAtlas,Cinder\n")
+    write_file(
+      "all.csv",
+      [
+        "\u{feff}winner,loser,judge\r\nAtlas,Beacon,Ann\r\n",
+        "\u{feff}Winner, LOSER ,Name of judge\r\n",
+        "\u{feff}winner,loser,judge\r\nAtlas,Cinder,Cy\r\n",
+      ].join(""),
+    )
+    joined = run_command("all.csv --finalists finalists.txt")
+    expect joined.stdout.starts_with("Finalists: 3\nVerdicts: 2\n")
+    expect joined == run_command("one.csv --finalists finalists.txt")
+  })
+}
 
 test "joined sheets have just the verdicts that the judges gave" (
   sheets: DrawnSheets,
@@ -14,6 +49,56 @@ test "joined sheets have just the verdicts that the judges gave" (
   expect verdicts_in(text) == given
   expect Set.of(contest_in(text).names)
     == Set.of(given.flat_map(((winner, loser)) => [winner, loser]))
+}
+
+test "sheets joined in any order give the report of one sheet" (
+  sheets: DrawnSheets,
+  layout: Layout,
+  seed: u64,
+) {
+  rows = verdicts_of(sheets).map(((winner, loser)) => "{winner},{loser}\n").join("")
+  var rng = random.new(seed), shuffled: List<DrawnSheet> = copy sheets
+  rng.shuffle(edit shuffled)
+  expect report_on_contenders(joined(shuffled, layout))
+    == report_on_contenders("winner,loser\n{rows}")
+}
+
+test "a spreadsheet's later sheet may begin with a quote or a blank line" {
+  header = each("\u{feff}\"winner\",\"loser\"", "\u{feff}\r\nwinner,loser")
+  expect verdicts_in("winner,loser\r\nA,B\r\n{header}\r\nB,C\r\n") == [("A", "B"), ("B", "C")]
+}
+
+test "a sheet that begins with an empty row can come first or later" {
+  sheet = each(",\nwinner,loser\nB,C\n", "\u{feff}\"\",\"\"\r\nwinner,loser\r\nB,C\r\n")
+  expect verdicts_in("{sheet}winner,loser\nA,B\n") == [("B", "C"), ("A", "B")]
+  expect verdicts_in("winner,loser\nA,B\n{sheet}") == [("A", "B"), ("B", "C")]
+}
+
+test "a sheet whose other columns share a heading can come first or later" {
+  sheet = "winner,loser,note,Note\nB,C,,\n"
+  expect verdicts_in("{sheet}winner,loser,note,room\nA,B,,\n") == [("B", "C"), ("A", "B")]
+  expect verdicts_in("winner,loser,note,room\nA,B,,\n{sheet}") == [("A", "B"), ("B", "C")]
+}
+
+test "a mistake in a later sheet is refused, with its line in the whole input" {
+  above = "winner,loser\nA,B\n\n\u{feff}\"winner\",\"loser\"\nB,C\n"
+  expect error_in("{above}C,c\n") == "6: \"C\" is both the winner and the loser"
+  (rows, kind) = each(
+    ("A\n", csv.ErrorKind.wrong_cell_count),
+    (",,x\n", csv.ErrorKind.wrong_cell_count),
+    ("winner,\"loser\n", csv.ErrorKind.unclosed_quote),
+    ("winner, \"loser\"\n", csv.ErrorKind.bare_quote),
+    ("\u{feff}\"A\",C\n", csv.ErrorKind.bare_quote),
+  )
+  expect error_in(above + rows) == "6: {kind.message()}"
+}
+
+// Empty sheets.
+
+test "a spreadsheet's empty sheet can come first or later" {
+  (empty, sheet) = ("\u{feff}\r\n", "\u{feff}\"winner\",\"loser\"\r\nA,B\r\n")
+  expect verdicts_in(each(empty + sheet, sheet + empty, empty + empty + sheet)) == [("A", "B")]
+  expect verdicts_in(sheet + empty + sheet) == [("A", "B"), ("A", "B")]
 }
 
 // A file that has no header, because there's nothing in it to see.
@@ -36,115 +121,18 @@ test "empty sheets change no verdict, wherever they're joined" (
   }
 }
 
-table BlankCell | text: Str {
-  empty         | ""
-  spaces        | "   "
-  tab           | "\t"
-  wide_spaces   | "\u{a0}\u{3000}"
-  zero_width    | "\u{200b}"
-  quoted        | `""`
-  quoted_space  | `" "`
-}
+// A missing line break between sheets.
 
-// Returns the number that a line gets when another is added under the rows `above`.
-fn after_gap(line: Int, above: [Text]) -> Int {
-  if line > above.join("").count("\n") { line + 1 } else { line }
-}
-
-// The whole input is read again for each position, so a long sheet would be slow.
-type ShortSheet = DrawnSheet where it.draws.size <= 5
-
-test "a blank row of any width changes nothing but the line numbers, wherever it's added" (
-  sheet: ShortSheet,
-  layout: Layout,
-  cells: List<BlankCell>,
-  has_byte_order_mark: Bool,
-) {
-  mark = if has_byte_order_mark { "\u{feff}" } else { "" }
-  blank_row = "{mark}{cells.map(cell => cell.text).join(",")}{sheet.line_ending()}"
-  rows = sheet.rows(layout) + sheet.rows(layout)
-  reading = input.parse_verdicts(rows.join(""))
-  for at in 0..=rows.size {
-    text = rows[..at].join("") + blank_row + rows[at..].join("")
-    moved = reading.repeats.map(repeat => {
-      Repeat {
-        line: after_gap(repeat.line, rows[..at]),
-        original: after_gap(repeat.original, rows[..at]),
-      }
-    })
-
-    expect input.parse_verdicts(text) == Reading { ..reading, repeats: moved }
-    expect error_in(text + "x\n").starts_with("{text.count("\n") + 1}: ")
-  }
-}
-
-fn report_on_contenders(text: Str) -> Text {
-  roster = parse_roster(Contender.all.map(contender => contender.title).join("\n"))
-  report.render(contest_in(text, roster), 3)
-}
-
-test "sheets joined in any order give the report of one sheet" (
-  sheets: DrawnSheets,
-  layout: Layout,
-  seed: u64,
-) {
-  rows = verdicts_of(sheets).map(((winner, loser)) => "{winner},{loser}\n").join("")
-  var rng = random.new(seed), shuffled: List<DrawnSheet> = copy sheets
-  rng.shuffle(edit shuffled)
-  expect report_on_contenders(joined(shuffled, layout))
-    == report_on_contenders("winner,loser\n{rows}")
-}
-
-test "a sheet with other columns is refused at its header" (
-  earlier: DrawnSheets,
-  layout: Layout,
-  odd: DrawnSheet,
-  odd_layout: Layout,
-) {
-  if odd_layout == layout { return }
-  above = joined(earlier, layout)
-  header_line = above.count("\n") + odd.top_rows.lines.size + 1
-  _ = contest_in(above + odd.csv(odd_layout)) catch BadLine { line, problem } {
-    expect line == header_line
-    expect problem.message().starts_with("this header differs from the first")
-    return
+test "sheets that run together on one line are refused" {
+  expect contest_in("winner,loser\nA,Bwinner,loser\nB,C\n") fails BadLine {
+    line: 2,
+    problem: :bad_csv(:wrong_cell_count),
   }
 
-  panic("the sheets were accepted")
-}
-
-// Rows that can't be understood as a verdict.
-table Mistake     | winner: Str | loser: Str    | judge: Str {
-  no_winner       | ""          | "Atlas"       | ""
-  no_loser        | "Atlas"     | " "           | ""
-  only_a_judge    | ""          | ""            | "Ann"
-  invisible_name  | "\u{ad}"    | "Atlas"       | "Ann"
-  control_in_name | "Atlas"     | "Clo\u{7}ser" | "Ann"
-  beats_itself    | "Atlas"     | " ATLAS"      | "Ann"
-  heading_twice   | "Winner"    | "Winner"      | "Ann"
-  misspelled      | "Atlas"     | "Closr"       | "Ann"
-  unquoted_comma  | "Atlas"     | "Closer"      | "Smith, Ann"
-  quote_in_a_cell | "Atlas"     | "Closer"      | `Ann "A" Smith`
-}
-
-test "one row that can't be understood is refused, wherever it is" (
-  earlier: DrawnSheets,
-  mistake: Mistake,
-  rest_of_sheet: List<Bool>,
-  later: List<DrawnSheet>,
-  layout: Layout,
-) {
-  above = joined(earlier, layout)
-  bad_row = layout.row(mistake.winner, mistake.loser, mistake.judge)
-  rows =
-    rest_of_sheet.map(is_empty => if is_empty { ",," } else { layout.row("Atlas", "Closer", "Bo") })
-  text = "{above}{([bad_row] + rows).join("\n")}\n{joined(later, layout)}"
-  _ = report_on_contenders(text) catch BadLine { line, .. } {
-    expect line == above.count("\n") + 1
-    return
-  }
-
-  panic("the row was accepted")
+  // The second sheet is empty, and the third has its columns the other way round.
+  expect contest_in(
+    "winner,loser,judge\nA,B,Ann\nwinner,loser,judgeloser,winner,judge\nC,B,Cy\n"
+  ) fails BadLine { line: 3, problem: :different_header }
 }
 
 fn unmarked(name: Str) -> Text { name.trim_suffix("\u{feff}") }

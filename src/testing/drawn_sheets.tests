@@ -1,5 +1,8 @@
 // Draws judges' sheets, writes them as CSV and joins them. What each verdict meant is known from
 // the draw, so a test that uses them doesn't depend on how a header is recognized.
+import /src/input { parse_roster }
+import /src/report
+import ./reading { contest_in }
 
 // Two of the projects have the names of the headings, and two come close.
 pub table Contender | title: Str {
@@ -91,4 +94,10 @@ pub fn joined(sheets: [DrawnSheet], layout: Layout) -> Text {
 
 pub fn verdicts_of(sheets: [DrawnSheet]) -> List<(Text, Text)> {
   sheets.flat_map(sheet => sheet.verdicts().map(((won, lost)) => ("{won.title}", "{lost.title}")))
+}
+
+// Every Contender is listed as a finalist, so any other name is refused.
+pub fn report_on_contenders(text: Str) -> Text {
+  roster = parse_roster(Contender.all.map(contender => contender.title).join("\n"))
+  report.render(contest_in(text, roster), 3)
 }
