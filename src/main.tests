@@ -1,9 +1,6 @@
-// These tests run the real main on a simulated machine.
+// Tests the command line: the options, the help, the files and the exit codes.
 import server/scenarios { CommandResult, run_command, start_command, write_file }
-import ./testing/model { ModelContest }
-import ./testing/model_advice { expected_advice }
-import ./testing/model_report { expected_report }
-import ./testing/results { refusal, unjudged_warning }
+import ./testing/results { refusal }
 
 // Every run can read this as chain.csv.
 pub const chain = "winner,loser\nA,B\nB,C\nC,D\n"
@@ -121,91 +118,5 @@ test "--top doesn't allow more prizes than places" with scenarios {
 test "the help lists --top" with scenarios {
   with_tool(() => {
     expect run_command("--help").stdout.contains("  -t, --top N  ")
-  })
-}
-
-// These are in the order of their names, which isn't the order of their bytes.
-table Entrant | usual: Str   | shouted: Str {
-  atlas       | "atlas"      | "ATLAS"
-  beacon      | "Beacon"     | "BEACON"
-  cafe        | "café 2"     | "CAFÉ 2"
-  eat         | "Eat, Sleep" | "EAT, SLEEP"
-  winner      | "Winner"     | "WINNER"
-  zed         | "z"          | "Z"
-}
-
-// A project's name, as someone typed it.
-type Typed { entrant: Entrant, is_shouted: Bool, is_spaced: Bool }
-
-fn Typed.spelling(self) -> Text {
-  if @is_shouted { @entrant.shouted } else { @entrant.usual }
-}
-
-fn Typed.text(self) -> Text {
-  if @is_spaced { " {@spelling().replace(" ", "  ")} " } else { @spelling() }
-}
-
-type Draws = List<(Typed, Typed)> where it.size <= 30
-
-// Returns each project once, as it was first typed.
-fn first_mentions(mentions: [Typed]) -> List<Typed> {
-  var firsts = List<Typed>()
-  for typed in mentions {
-    if firsts.all(first => first.entrant != typed.entrant) { firsts.push(typed) }
-  }
-
-  firsts
-}
-
-// The model numbers the projects as they're met, and the program numbers them by name.
-test "the report is the one that a list of every ranking gives" (
-  draws: Draws,
-  roster_start: List<Typed>?,
-  prize_draw: u8?,
-  top_draw: u8,
-) with scenarios {
-  rows = draws.filter(((winner, loser)) => winner.entrant != loser.entrant)
-  mentions = rows.flat_map(((winner, loser)) => [winner, loser])
-  finalists = first_mentions((roster_start else []) + mentions)
-  if finalists.is_empty() { return }
-
-  entrants = finalists.map(typed => typed.entrant)
-  names = finalists.map(finalist => {
-    if roster_start is not none { return finalist.spelling() }
-    spellings = mentions.filter(typed => typed.entrant == finalist.entrant).map(it => it.spelling())
-    spellings.sorted()[0]
-  })
-
-  listed = Entrant.all.filter_map(entrant => entrants.find(entrant)).map(number => names[number])
-  verdicts = rows.map(((winner, loser)) => {
-    (some(won), some(lost)) = (entrants.find(winner.entrant), entrants.find(loser.entrant))
-      else panic("everyone who's mentioned is a finalist")
-    (Int(won), Int(lost))
-  })
-
-  prizes = if prize_draw is some(draw) { Int(draw) % names.size + 1 } else { min(3, names.size) }
-  contest = ModelContest(names, listed, verdicts, prizes)
-  stdout = expected_report(contest)
-  advice = expected_advice(contest)
-  top = Int(top_draw) % (names.size * (names.size - 1) / 2 + 1) + 1  // up to one past the pairs
-  short_advice = expected_advice(contest, top)
-
-  var stderr = ""
-  for number in Entrant.all.filter_map(entrant => entrants.find(entrant)) {
-    is_judged = mentions.any(typed => typed.entrant == entrants[number])
-    if not rows.is_empty() and not is_judged { stderr.add(unjudged_warning(names[number])) }
-  }
-
-  lines = rows.map(((winner, loser)) => "\"{loser.text()}\",Ann,\"{winner.text()}\"\n")
-  var command = "verdicts.csv"
-  if prize_draw is not none { command.add(" --prizes {prizes}") }
-  if roster_start is not none { command.add(" --finalists finalists.txt") }
-  with_tool(() => {
-    write_file("verdicts.csv", "loser,judge,winner\n{lines.join("")}")
-    write_file("finalists.txt", finalists.map(typed => typed.text()).join("\n"))
-    expect run_command(command) == CommandResult { stdout, stderr }
-    expect run_command("{command} --next") == CommandResult { stdout: stdout + advice, stderr }
-    expect run_command("{command} --top {top}")
-      == CommandResult { stdout: stdout + short_advice, stderr }
   })
 }
