@@ -1,3 +1,4 @@
+// Tests which prizes are settled, and which pairs are the most evenly divided.
 import ./testing/counting { SmallSize, summary_of }
 import ./testing/model
 

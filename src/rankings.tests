@@ -1,3 +1,4 @@
+// Tests the counts, the stakes and the placings, against the model and on sixteen finalists.
 import ./testing/counting { SmallSize, judging_of, summary_of }
 import ./testing/model
 

@@ -3,11 +3,20 @@ import server/scenarios { CommandResult, run_command, write_file }
 import ./main { with_tool }
 import ./testing/results { unjudged_warning }
 
-// Expects `--next` to print the usual report, a blank line and then `advice`.
-fn expect_advice(options: Str, sheet: Str, advice: Str, stderr: Str = "") {
+// Expects the usual report, a blank line and then `advice`. It asks for that in each way: by
+// `--top` if there's a `top`, and otherwise by `--next`.
+fn expect_advice(options: Str, sheet: Str, advice: Str, top: Int? = none, stderr: Str = "") {
+  requests: List<Text> = match top {
+    some(count) => ["--top {count}", "-t {count}", "--next -t {count}", "--top {count} -n"]
+    none => ["--next", "-n"]
+  }
+
   stdout = "{run_command(options, input: sheet).stdout}\n{advice}"
-  expect run_command("--next {options}", input: sheet) == CommandResult { stdout, stderr }
-  expect run_command("{options} -n", input: sheet) == CommandResult { stdout, stderr }
+  for request in requests {
+    for command in ["{request} {options}", "{options} {request}"] {
+      expect run_command(command, input: sheet) == CommandResult { stdout, stderr }
+    }
+  }
 }
 
 // The whole advice.
@@ -122,7 +131,7 @@ test "a finalist that nobody judged is compared like any other" with scenarios {
             A win for Drift settles 1st for Drift, 2nd for Atlas
 
         """,
-      unjudged_warning("Drift"),
+      stderr: unjudged_warning("Drift"),
     )
   })
 }
@@ -150,19 +159,6 @@ test "a margin has commas" with scenarios {
 
 // The top few comparisons.
 
-// Expects `--top` to print the usual report, a blank line and then `advice`.
-fn expect_top(top: Int, options: Str, sheet: Str, advice: Str) {
-  stdout = "{run_command(options, input: sheet).stdout}\n{advice}"
-  for command in ["--top {top}", "-t {top}", "--next -t {top}", "--top {top} -n"] {
-    expect run_command("{command} {options}", input: sheet) == CommandResult { stdout }
-  }
-}
-
-fn expect_same_as_next(top: Int, options: Str, sheet: Str, stderr: Str = "") {
-  expect run_command("--top {top} {options}", input: sheet)
-    == CommandResult { stdout: run_command("--next {options}", input: sheet).stdout, stderr }
-}
-
 // Its comparisons are ranked 1, 2, 3 and 3.
 const four_comparisons = """
   winner,loser
@@ -180,38 +176,47 @@ const four_comparisons = """
 
 test "--top shortens only the list of comparisons, and says how many are left out" with scenarios {
   with_tool(() => {
-    expect_top(1, "", four_comparisons, """
-      Comparisons that bear on an open prize
-      1. Atlas (4) or Echo (6)
-          A win for Atlas settles 2nd for Atlas
-          A win for Echo settles 2nd for Echo
-      Comparisons not shown: 3
+    expect_advice(
+      "",
+      four_comparisons,
+      """
+        Comparisons that bear on an open prize
+        1. Atlas (4) or Echo (6)
+            A win for Atlas settles 2nd for Atlas
+            A win for Echo settles 2nd for Echo
+        Comparisons not shown: 3
 
-      Margins of the settled prizes
-      1st: Flint, margin 1, challenged by Atlas or Beacon or Cinder or Echo
+        Margins of the settled prizes
+        1st: Flint, margin 1, challenged by Atlas or Beacon or Cinder or Echo
 
-      """)
-    expect_top(2, "", four_comparisons, """
-      Comparisons that bear on an open prize
-      1. Atlas (4) or Echo (6)
-          A win for Atlas settles 2nd for Atlas
-          A win for Echo settles 2nd for Echo
-      2. Atlas (7) or Drift (3)
-          A win for Drift settles 2nd for Echo, 3rd for Drift
-      Comparisons not shown: 2
+        """,
+      top: 1,
+    )
+    expect_advice(
+      "",
+      four_comparisons,
+      """
+        Comparisons that bear on an open prize
+        1. Atlas (4) or Echo (6)
+            A win for Atlas settles 2nd for Atlas
+            A win for Echo settles 2nd for Echo
+        2. Atlas (7) or Drift (3)
+            A win for Drift settles 2nd for Echo, 3rd for Drift
+        Comparisons not shown: 2
 
-      Margins of the settled prizes
-      1st: Flint, margin 1, challenged by Atlas or Beacon or Cinder or Echo
+        Margins of the settled prizes
+        1st: Flint, margin 1, challenged by Atlas or Beacon or Cinder or Echo
 
-      """)
+        """,
+      top: 2,
+    )
   })
 }
 
 test "--top shows a tie whole, even if that makes more than were asked for" with scenarios {
   top = each(1, 2)
   with_tool(() => {
-    expect_top(
-      top,
+    expect_advice(
       "",
       "winner,loser\nAtlas,Beacon\nAtlas,Cinder\nDrift,Cinder\n",
       """
@@ -224,6 +229,7 @@ test "--top shows a tie whole, even if that makes more than were asked for" with
         Comparisons not shown: 1
 
         """,
+      top,
     )
   })
 }
@@ -282,17 +288,21 @@ test "--top 1 shows all three pairs of a cycle, under the report's spellings" wi
 
 test "--top prints just what --next does when nothing is left out" with scenarios {
   settled = "winner,loser\nAtlas,Beacon\nAtlas,Beacon\nBeacon,Cinder\nCinder,Drift\nCinder,Echo\n"
-  with_tool(() => {
-    write_file("finalists.txt", "Drift\nCinder\nBeacon\nAtlas\n")
-    expect_same_as_next(4, "", four_comparisons)
-    expect_same_as_next(3, "", four_comparisons)  // The fourth ties with the third.
-    expect_same_as_next(1, "", settled)
-    expect_same_as_next(
+  (top, options, sheet, stderr): (Int, Str, Str, Text) = each(
+    (4, "", four_comparisons, ""),
+    (3, "", four_comparisons, ""),  // The fourth ties with the third.
+    (1, "", settled, ""),
+    (
       120,
       "--prizes 2 --finalists finalists.txt",
       "winner,loser\nAtlas,Beacon\nBeacon,Cinder\n",
       unjudged_warning("Drift"),
-    )
+    ),
+  )
+  with_tool(() => {
+    write_file("finalists.txt", "Drift\nCinder\nBeacon\nAtlas\n")
+    expect run_command("--top {top} {options}", input: sheet)
+      == CommandResult { stdout: run_command("--next {options}", input: sheet).stdout, stderr }
   })
 }
 
