@@ -1,0 +1,6 @@
+Atlas
+Beacon
+Cinder
+Drift
+Echo
+Flint

@@ -1,0 +1,4 @@
+judge,winner,loser
+Ann,Atlas,Beacon
+Ann,Beacon,Cinder
+Ann,Cinder,Echo

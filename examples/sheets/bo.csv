@@ -1,0 +1,4 @@
+judge,winner,loser
+Bo,Atlas,Drift
+Bo,Drift,Echo
+Bo,Cinder,Atlas

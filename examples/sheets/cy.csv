@@ -1,0 +1,3 @@
+judge,winner,loser
+Cy,Atlas,Cinder
+Cy,Beacon,Echo
