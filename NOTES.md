@@ -20,17 +20,16 @@
 17. A warning never changes the report or the exit code, even if it can't be written. It's one line on standard error, and comes only with a report.
 
 ## Other rules
-- If several pairs tie as the most evenly divided, all of them are named.
 - A repeated verdict counts each time, and opposite verdicts both count, so every ranking contradicts one of them.
 - Each prize is decided by itself, so 3rd can be settled while 1st is open.
 - With fewer than three finalists, each place has a prize by default. Asking for more prizes than places is an error.
 - In a name, every kind of space is shown as a plain one. The report uses the spelling in the list of finalists, or else the one that sorts first, without its left-to-right and right-to-left marks.
 - Projects and pairs are listed in the order of their names, as if their quotes were straight. The order says nothing about merit.
-- Headings may be in any case, and the first header may have them in any order. Invisible characters, and spaces around a heading, are ignored. Headings other than winner and loser may repeat.
-- A cell is blank if it has only white space, zero-width spaces or joiners, or byte order marks. So an empty sheet can be joined anywhere. A row with the blank Braille cell or any other invisible character, such as a soft hyphen or a direction mark, isn't skipped as blank, and nor is such a line in the list of finalists.
+- Headings may be in any case, and the first header may have them in any order. Invisible characters, and spaces around a heading, are ignored, but quotes of its own aren't. Headings other than winner and loser may repeat.
+- A cell is blank if it has only white space, zero-width spaces or joiners, or byte order marks. A blank row may have any width, and may be above the first header, so an empty sheet can be joined anywhere. A row with the blank Braille cell or any other invisible character, such as a soft hyphen or a direction mark, isn't skipped as blank, and nor is such a line in the list of finalists.
 - A ditto mark is refused as a name even with spaces, invisible characters or pairs of double quotes around it, and in the list of finalists too.
-- Stray quotes that don't pair up into well-formed CSV get the message for malformed CSV. It gives the line of the quote that's out of place, which may be below the one where the row begins.
-- These are errors too: text that isn't UTF-8, a blank name, a project that beats itself, a finalist listed twice, and having no finalists at all.
+- A message gives the line where its row begins. But stray quotes that don't pair up get the message for malformed CSV, which gives the line of the quote that's out of place.
+- These are errors too: text that isn't UTF-8, malformed CSV, a blank name, a project that beats itself, a seventeenth finalist, a finalist listed twice, and having no finalists at all.
 - The list of finalists isn't CSV. Each line that isn't skipped is one name, commas and all, so `Atlas,` isn't `Atlas`.
 - A header with no verdicts is accepted if there's a list of finalists. Every ranking is then best.
-- The warnings of repeated sheets come first, in the order of their lines. Those of finalists that no verdict names follow, in the order of their names.
+- The warnings of repeated sheets come first, in the order of their lines, and each gives its header's line and that of the earliest sheet like it. Those of finalists that no verdict names follow, in the order of their names.
